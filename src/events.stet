@@ -1,0 +1,14 @@
+// What the player gets to hear about. Planting a fault isn't an event, so that it stays a secret.
+import ./product { Part }
+import ./team { Programmer }
+
+pub type Event = worked(Programmer, Work)
+
+// What came of a programmer's week.
+pub type Work =
+  | built(Part)
+  | finished(Part)
+  | not_needed  // A colleague got there first.
+  | idled
+
+pub data Entry { week: Int, event: Event }

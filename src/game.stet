@@ -1,0 +1,90 @@
+// The studio as a whole: its cash, its programmers' jobs, and the passing weeks.
+import ./events { Entry, Event, Work }
+import ./planning { Duty, Job, Task }
+import ./product { Part, Web }
+import ./team { Programmer }
+import ./workshop { Workshop }
+
+// All amounts are in dollars.
+pub const payroll = 3000
+const starting_cash = 26 * payroll
+
+pub type Game {
+  pub readonly seed: u32,
+  pub readonly week: Int,  // This many weeks have been worked, and it's Friday afternoon.
+  pub readonly cash: Int,
+  pub readonly workshop: Workshop,
+  pub readonly diary: List<Entry>,
+  jobs: Map<Programmer, Job>,
+}
+  claim @cash >= 0
+
+// A move that's refused changes nothing.
+pub type Refusal = already_finished(Part) | blocked(Part, List<Part>) | no_cash_for_payroll
+
+pub fn Game.new(seed: u32) -> Game {
+  claim result.week == 0 and result.cash == 26 * payroll
+
+  Game {
+    seed,
+    week: 0,
+    cash: starting_cash,
+    workshop: Workshop.new(Web.new(seed), seed),
+    diary: [],
+    jobs: Map.of(Programmer.all, who => (who, Job.features(none))),
+  }
+}
+
+pub fn Game.plan(self) -> List<Duty> { planning.plan(@jobs, @workshop) }
+
+pub fn Game.can_pay_wages(self) -> Bool { @cash >= payroll }
+
+pub fn Game.assign(edit self, who: Programmer, job: Job) {
+  claim if fails { identical(self, old self) }
+
+  if @objection(job) is some(refusal) { fail refusal }
+  @jobs[who] = job
+}
+
+fn Game.objection(self, job: Job) -> Refusal? {
+  match job {
+    :features(some(part)) if @workshop.is_finished(part) => :already_finished(part)
+    :features(some(part)) if not @workshop.can_build(part) =>
+      :blocked(part, @workshop.blockers(part))
+    :features(_) => none
+  }
+}
+
+pub fn Game.next_week(edit self) {
+  claim fails == (old @cash < payroll)
+  claim if fails { identical(self, old self) }
+  claim if succeeds { @week == old @week + 1 and @cash == old @cash - payroll }
+
+  if not @can_pay_wages() { fail Refusal.no_cash_for_payroll }
+  @cash -= payroll
+  @week += 1
+
+  for duty in @plan() {
+    work = @carry_out(duty)
+    @record(:worked(duty.who, work))
+    @jobs[duty.who] = planning.next_job(@jobs[duty.who], duty.task)
+  }
+}
+
+fn Game.carry_out(edit self, duty: Duty) -> Work {
+  match duty.task {
+    :build(part) => {
+      if @workshop.is_finished(part) { return :not_needed }
+      @workshop.build(@week, duty.who, part)
+      if @workshop.is_finished(part) { :finished(part) } else { :built(part) }
+    }
+    :idle => :idled
+  }
+}
+
+fn Game.record(edit self, take event: Event) { @diary.push(Entry { week: @week, event }) }
+
+// Returns the events of the week that has just been worked.
+pub fn Game.news(self) -> List<Event> {
+  @diary.filter(entry => entry.week == @week).map(entry => entry.event)
+}

@@ -1,0 +1,49 @@
+fn Game.tasks(self) -> List<Task> { @plan().map(duty => duty.task) }
+
+fn Game.skip(edit self, weeks: Int) {
+  for _ in 0..weeks { @next_week() }
+}
+
+test "the cash lasts exactly six months" (seed: u32) {
+  var game = Game.new(seed)
+  game.skip(26)
+  expect game.next_week() fails :no_cash_for_payroll
+  expect game.week == 26 and game.cash == 0
+}
+
+test "left alone, the programmers spread out, finish the product and then idle" {
+  var game = Game.new(1)
+  expect Set.of(game.tasks()).size == 3
+  game.skip(20)
+  expect Part.all.all(part => game.workshop.is_finished(part))
+  expect game.news() == Programmer.all.map(who => Event.worked(who, :idled))
+}
+
+test "programmers keep to their parts, and share one only when there's no other" {
+  var game = Game.new(1)
+  game.assign(:priya, :features(:money))
+  for _ in 0..3 {
+    expect game.tasks() == [:build(:accounts), :build(:calendar), :build(:money)]
+    game.next_week()
+  }
+
+  expect Part.all.filter(part => game.workshop.can_build(part)) == [:money, :calendar]
+  expect game.tasks() == [:build(:money), :build(:calendar), :build(:money)]
+}
+
+test "three can share a part, and it's finished only once" {
+  var game = Game.new(1)
+  for who in Programmer.all { game.assign(who, :features(:money)) }
+  game.skip(2)
+  expect game.news() == [
+    :worked(:mina, :finished(:money)),
+    :worked(:otto, :not_needed),
+    :worked(:priya, :not_needed),
+  ]
+}
+
+test "a part that's finished or blocked can't be assigned" {
+  var game = Game.new(1)
+  expect game.assign(:mina, :features(:clock)) fails :already_finished(:clock)
+  expect game.assign(:mina, :features(:invoices)) fails :blocked(:invoices, _)
+}
