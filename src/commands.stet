@@ -1,0 +1,59 @@
+// Reads a line that the player typed.
+import ./planning { Job }
+import ./product { Part }
+import ./team { Programmer }
+
+pub type Command = assign(List<Programmer>, Job) | plain(Verb)
+
+// The commands that are a single word.
+pub type Verb = next | status | map | help | quit
+
+pub type Mistake = unknown_command | unknown_job | unknown_part | extra_words
+
+// Capitals and extra spaces are ignored, and any word may be cut short while it's unambiguous.
+pub fn parse(line: Str) -> Command {
+  lowered = line.lower_ascii()
+  words = lowered.words().list()
+  first = words.first() else fail Mistake.unknown_command
+  name = expand(first, first_words()) else fail Mistake.unknown_command
+  if Verb.from_name(name) is some(verb) {
+    if words.size > 1 { fail Mistake.extra_words }
+    return :plain(verb)
+  }
+
+  team: List<Programmer> = if Programmer.from_name(name) is some(who) {
+    [who]
+  } else {
+    Programmer.all
+  }
+
+  :assign(team, parse_job(words[1..]))
+}
+
+fn first_words() -> List<Text> {
+  Verb.all.map(verb => "{verb.name}") + Programmer.all.map(who => "{who.name}") + ["all"]
+}
+
+type JobName = features
+
+fn parse_job(words: [Str]) -> Job {
+  first = words.first() else fail Mistake.unknown_job
+  name = expand(first, JobName.all.map(job => "{job.name}")) else fail Mistake.unknown_job
+  match JobName.from_name(name) else panic("the name is one of the jobs'") {
+    :features => :features(parse_part(words[1..]))
+  }
+}
+
+// Reads a part's name, which may be left out.
+fn parse_part(words: [Str]) -> Part? {
+  first = words.first() else return none
+  if words.size > 1 { fail Mistake.extra_words }
+  name = expand(first, Part.all.map(part => "{part.name}")) else fail Mistake.unknown_part
+  Part.from_name(name)
+}
+
+// Returns the only name that begins with this word.
+fn expand(word: Str, names: [Text]) -> Text? {
+  [name] = names.filter(name => name.starts_with(word)) else return none
+  name
+}

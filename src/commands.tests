@@ -1,0 +1,21 @@
+test "every command and part can be typed in full" {
+  for verb in Verb.all { expect parse(verb.name) == :plain(verb) }
+  for who in Programmer.all {
+    for part in Part.all {
+      expect parse("{who.name} features {part.name}") == :assign([who], :features(part))
+    }
+  }
+}
+
+test "case and spacing don't matter, and words can be cut short" {
+  expect parse("  MINA \t feature Inv ") == :assign([:mina], :features(:invoices))
+  expect parse("all f") == :assign([:mina, :otto, :priya], :features(none))
+  expect parse("n") == :plain(:next)
+}
+
+test "a word that's unknown, ambiguous or left over is refused" {
+  expect parse(each("", "dance", "m", "nextt")) fails :unknown_command
+  expect parse(each("mina", "mina naps")) fails :unknown_job
+  expect parse(each("mina features o", "mina features 1")) fails :unknown_part
+  expect parse(each("next 5", "mina features money now")) fails :extra_words
+}
