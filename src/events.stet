@@ -6,7 +6,7 @@ pub type Event = worked(Programmer, Work)
 
 // What came of a programmer's week.
 pub type Work =
-  | built(Part)
+  | built(Part, percent: Int)
   | finished(Part)
   | not_needed  // A colleague got there first.
   | idled

@@ -39,11 +39,11 @@ pub fn Game.plan(self) -> List<Duty> { planning.plan(@jobs, @workshop) }
 
 pub fn Game.can_pay_wages(self) -> Bool { @cash >= payroll }
 
-pub fn Game.assign(edit self, who: Programmer, job: Job) {
+pub fn Game.assign(edit self, team: [Programmer], job: Job) {
   claim if fails { identical(self, old self) }
 
   if @objection(job) is some(refusal) { fail refusal }
-  @jobs[who] = job
+  for who in team { @jobs[who] = job }
 }
 
 fn Game.objection(self, job: Job) -> Refusal? {
@@ -76,7 +76,8 @@ fn Game.carry_out(edit self, duty: Duty) -> Work {
     :build(part) => {
       if @workshop.is_finished(part) { return :not_needed }
       @workshop.build(@week, duty.who, part)
-      if @workshop.is_finished(part) { :finished(part) } else { :built(part) }
+      if @workshop.is_finished(part) { return :finished(part) }
+      :built(part, @workshop.percent_built(part))
     }
     :idle => :idled
   }

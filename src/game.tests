@@ -21,7 +21,7 @@ test "left alone, the programmers spread out, finish the product and then idle" 
 
 test "programmers keep to their parts, and share one only when there's no other" {
   var game = Game.new(1)
-  game.assign(:priya, :features(:money))
+  game.assign([:priya], :features(:money))
   for _ in 0..3 {
     expect game.tasks() == [:build(:accounts), :build(:calendar), :build(:money)]
     game.next_week()
@@ -33,7 +33,7 @@ test "programmers keep to their parts, and share one only when there's no other"
 
 test "three can share a part, and it's finished only once" {
   var game = Game.new(1)
-  for who in Programmer.all { game.assign(who, :features(:money)) }
+  game.assign(Programmer.all, :features(:money))
   game.skip(2)
   expect game.news() == [
     :worked(:mina, :finished(:money)),
@@ -44,6 +44,6 @@ test "three can share a part, and it's finished only once" {
 
 test "a part that's finished or blocked can't be assigned" {
   var game = Game.new(1)
-  expect game.assign(:mina, :features(:clock)) fails :already_finished(:clock)
-  expect game.assign(:mina, :features(:invoices)) fails :blocked(:invoices, _)
+  expect game.assign([:mina], :features(:clock)) fails :already_finished(:clock)
+  expect game.assign([:mina], :features(:invoices)) fails :blocked(:invoices, _)
 }

@@ -1,5 +1,6 @@
 // The imaginary product: Crumb, a program for running a bakery, and the web of its parts.
 import random
+import ./prose
 
 // A part can only rely on parts that are listed before it. `effort` is the work that it takes to
 // build, and `output` is what a baker sees of it.
@@ -16,6 +17,10 @@ pub table Part | effort: Int | output: Str {
   orders       | 22          | "cake orders"
   invoices     | 18          | "invoices"
   vans         | 18          | "delivery slips"
+}
+
+pub fn names(parts: [Part], conjunction: Str = "and") -> Text {
+  prose.listing(parts.map(part => "{part.name}"), conjunction)
 }
 
 // `user` relies directly on `used`.

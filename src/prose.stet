@@ -3,16 +3,26 @@ import unicode/wrapping
 
 const page_width = 78
 
-// Wraps the text into whole lines. The first begins with `lead`, and the rest with `indent`.
+// Fills lines with the text's words. The first begins with `lead`, and the rest with `indent`.
 pub fn paragraph(text: Str, lead: Str = "", indent: Str = "") -> Text {
   width = F64(page_width - max(lead.size, indent.size))
   var page = ""
-  for at, row in wrapping.at_spaces(text, width, word => F64(word.char_count())) {
+  for at, row in wrapping.at_spaces(
+    text.replace("\n", " "),
+    width,
+    word => F64(word.char_count()),
+  ) {
     page.add("{if at == 0 { lead } else { indent }}{row}\n")
   }
 
   page
 }
+
+pub fn bullet(text: Str) -> Text { paragraph(text, "  * ", "    ") }
+
+pub fn heading(title: Str) -> Text { "\n{"== {title} ".pad_end(page_width, '=')}\n" }
+
+pub fn dollars(amount: Int) -> Text { "${amount.with_commas()}" }
 
 // Joins the items as in "a, b and c".
 pub fn listing(items: [Text], conjunction: Str = "and") -> Text {

@@ -45,6 +45,10 @@ pub fn Workshop.condition(self, part: Part) -> Condition { @conditions[Int(part)
 
 pub fn Workshop.is_finished(self, part: Part) -> Bool { @condition(part).progress >= part.effort }
 
+pub fn Workshop.percent_built(self, part: Part) -> Int {
+  @condition(part).progress * 100 / part.effort
+}
+
 // Returns the parts that have to be finished before work on this one can start.
 pub fn Workshop.blockers(self, part: Part) -> List<Part> {
   @web.needs(part).filter(used => not @is_finished(used))

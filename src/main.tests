@@ -1,0 +1,28 @@
+// These tests run the real main on a simulated machine.
+import server/scenarios { run_command }
+
+fn with_game(scene: fn()) { scenarios.run(main, autostart: false, scene) }
+
+test "a job is assigned, and a week is worked" with scenarios {
+  with_game(() => {
+    result = run_command("--seed 1", input: "otto features money\nnext\n")
+    expect result.exit_code == 0 and result.stderr == ""
+    expect result.stdout.contains("== Friday of week 1 ==")
+    expect result.stdout.contains("  * Otto worked on money (18%).\n")
+    expect result.stdout.contains("Cash: $75,000, or 25 weeks of wages.")
+  })
+}
+
+test "the end of the input is like quitting, and nothing is read after that" with scenarios {
+  with_game(() => {
+    expect run_command("--seed 1", input: "next")
+      == run_command("--seed 1", input: "\r\nnext\r\nquit\r\nnext\r\n")
+  })
+}
+
+test "a bad seed is refused" with scenarios {
+  with_game(() => {
+    result = run_command(each("--seed -1", "--seed 4294967296", "--seed x"))
+    expect result.exit_code == 2 and result.stdout == ""
+  })
+}

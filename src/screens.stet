@@ -1,0 +1,86 @@
+// The pages that the player can call up at any time.
+import unicode
+import ./game { Game, Refusal, payroll }
+import ./planning { Task }
+import ./product { Part }
+import ./prose { bullet, dollars, heading, paragraph }
+import ./team { Programmer }
+import ./workshop { Workshop, tangled_mess }
+
+pub fn welcome(game: Game) -> Text {
+  var page = heading("SHIP IT BY FRIDAY (game {game.seed})")
+  page.add(paragraph("""
+    It's 1994. You have six months of cash, a room above a laundry, and a third of Crumb, the
+    program that will run every bakery in the land. You wrote that third yourself, in a weekend,
+    and it's probably fine. Three programmers will write the rest:
+    """))
+  for who in Programmer.all { page.add(bullet("{who.title} {who.manner}.")) }
+  page + "\n" + help()
+}
+
+pub fn help() -> Text {
+  """
+    WHO is mina, otto, priya or all. They keep a job until you give them another,
+    and choose their own targets when you don't. Words can be cut short, as in "n".
+      WHO features [PART]       build a part; this is where bugs come from
+      next                      work until next Friday
+      map, status               show the product, or the studio
+      help, quit
+
+    """
+}
+
+pub fn status(game: Game) -> Text {
+  finished = Part.all.count(part => game.workshop.is_finished(part))
+  weeks_left = (game.cash / payroll).with_noun("week", "weeks")
+  var page = "\nCash: {dollars(game.cash)}, or {weeks_left} of wages. "
+  page.add("Parts finished: {finished} of {Part.all.size}.\n")
+  page + plan(game)
+}
+
+pub fn plan(game: Game) -> Text {
+  if not game.can_pay_wages() { return "There's no cash for another week.\n" }
+
+  duties = game.plan().map(duty => "{duty.who.title} {intention(duty.task)}")
+  paragraph("Next week: {duties.join("; ")}.", "", "  ")
+}
+
+fn intention(task: Task) -> Text {
+  match task {
+    :build(part) => "builds {part.name}"
+    :idle => "has NOTHING TO DO"
+  }
+}
+
+pub fn map(workshop: Workshop) -> Text {
+  var rows: List<List<Text>> = [["PART", "BUILT", "CODE", "RELIES ON"]]
+  for part in Part.all {
+    condition = workshop.condition(part)
+    rows.push([
+      part.name,
+      progress(workshop, part),
+      if condition.progress == 0 { "" } else { tidiness(condition.mess) },
+      product.names(workshop.web.needs(part)),
+    ])
+  }
+
+  unicode.format_table(rows, [])
+}
+
+fn progress(workshop: Workshop, part: Part) -> Text {
+  if workshop.is_finished(part) { return "done" }
+  if not workshop.can_build(part) { return "blocked" }
+  "{workshop.percent_built(part)}%"
+}
+
+fn tidiness(mess: Int) -> Str {
+  if mess >= tangled_mess { "tangled" } else if mess >= tangled_mess / 2 { "messy" } else { "tidy" }
+}
+
+pub fn refusal(reason: Refusal) -> Text {
+  paragraph(match reason {
+    :already_finished(part) => "The {part.name} part is finished already."
+    :blocked(part, blockers) => "Work on {part.name} has to wait for {product.names(blockers)}."
+    :no_cash_for_payroll => "You can't pay for another week."
+  })
+}

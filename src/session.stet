@@ -1,0 +1,52 @@
+// The conversation with the player: a line comes in, and whole lines go out.
+import ./commands { Command, Mistake }
+import ./game { Game }
+import ./news
+import ./product { Part }
+import ./prose
+import ./screens
+
+pub type Session { pub readonly game: Game, pub readonly is_over: Bool = false }
+
+pub fn Session.new(seed: u32) -> Session { Session { game: Game.new(seed) } }
+
+pub fn Session.opening(self) -> Text {
+  screens.welcome(@game) + "\n" + screens.map(@game.workshop) + screens.status(@game)
+}
+
+pub fn Session.respond(edit self, line: Str) -> Text {
+  if line.is_blank() { return "" }
+  command = commands.parse(line) catch mistake { return advice(mistake) }
+  @obey(command) catch reason { screens.refusal(reason) }
+}
+
+fn Session.obey(edit self, command: Command) -> Text {
+  match command {
+    :assign(team, job) => {
+      @game.assign(team, job)
+      screens.plan(@game)
+    }
+    :plain(:next) => {
+      @game.next_week()
+      news.report(@game) + screens.status(@game)
+    }
+    :plain(:status) => screens.status(@game)
+    :plain(:map) => screens.map(@game.workshop)
+    :plain(:help) => screens.help()
+    :plain(:quit) => @quit()
+  }
+}
+
+pub fn Session.quit(edit self) -> Text {
+  @is_over = true
+  "You hand in the keys.\n"
+}
+
+fn advice(mistake: Mistake) -> Text {
+  prose.paragraph(match mistake {
+    :unknown_command => `That isn't a command. Type "help" to see them.`
+    :unknown_job => "Which job? There's only features."
+    :unknown_part => "Which part? There's {product.names(Part.all)}."
+    :extra_words => `That command has too many words. Type "help" to see how it goes.`
+  })
+}
