@@ -34,13 +34,15 @@ fn first_words() -> List<Text> {
   Verb.all.map(verb => "{verb.name}") + Programmer.all.map(who => "{who.name}") + ["all"]
 }
 
-type JobName = features
+type JobName = features | tests | cleanup
 
 fn parse_job(words: [Str]) -> Job {
   first = words.first() else fail Mistake.unknown_job
   name = expand(first, JobName.all.map(job => "{job.name}")) else fail Mistake.unknown_job
   match JobName.from_name(name) else panic("the name is one of the jobs'") {
     :features => :features(parse_part(words[1..]))
+    :tests => :tests(parse_part(words[1..]))
+    :cleanup => :cleanup(parse_part(words[1..]))
   }
 }
 

@@ -3,6 +3,8 @@ test "every command and part can be typed in full" {
   for who in Programmer.all {
     for part in Part.all {
       expect parse("{who.name} features {part.name}") == :assign([who], :features(part))
+      expect parse("{who.name} tests {part.name}") == :assign([who], :tests(part))
+      expect parse("{who.name} cleanup {part.name}") == :assign([who], :cleanup(part))
     }
   }
 }

@@ -1,4 +1,5 @@
 // What the player gets to hear about. Planting a fault isn't an event, so that it stays a secret.
+import ./faults { Fault }
 import ./product { Part }
 import ./team { Programmer }
 
@@ -8,6 +9,8 @@ pub type Event = worked(Programmer, Work)
 pub type Work =
   | built(Part, percent: Int)
   | finished(Part)
+  | tested(Part, caught: List<Fault>)
+  | cleaned(Part, removed: List<Fault>)
   | not_needed  // A colleague got there first.
   | idled
 

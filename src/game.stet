@@ -3,7 +3,7 @@ import ./events { Entry, Event, Work }
 import ./planning { Duty, Job, Task }
 import ./product { Part, Web }
 import ./team { Programmer }
-import ./workshop { Workshop }
+import ./workshop { Stamp, Workshop }
 
 // All amounts are in dollars.
 pub const payroll = 3000
@@ -20,7 +20,11 @@ pub type Game {
   claim @cash >= 0
 
 // A move that's refused changes nothing.
-pub type Refusal = already_finished(Part) | blocked(Part, List<Part>) | no_cash_for_payroll
+pub type Refusal =
+  | already_finished(Part)
+  | blocked(Part, List<Part>)
+  | not_started(Part)
+  | no_cash_for_payroll
 
 pub fn Game.new(seed: u32) -> Game {
   claim result.week == 0 and result.cash == 26 * payroll
@@ -51,7 +55,9 @@ fn Game.objection(self, job: Job) -> Refusal? {
     :features(some(part)) if @workshop.is_finished(part) => :already_finished(part)
     :features(some(part)) if not @workshop.can_build(part) =>
       :blocked(part, @workshop.blockers(part))
-    :features(_) => none
+    :tests(some(part)) | :cleanup(some(part)) if not @workshop.is_started(part) =>
+      :not_started(part)
+    :features(_) | :tests(_) | :cleanup(_) => none
   }
 }
 
@@ -72,13 +78,16 @@ pub fn Game.next_week(edit self) {
 }
 
 fn Game.carry_out(edit self, duty: Duty) -> Work {
+  stamp = Stamp { week: @week, who: duty.who }
   match duty.task {
     :build(part) => {
       if @workshop.is_finished(part) { return :not_needed }
-      @workshop.build(@week, duty.who, part)
+      @workshop.build(stamp, part)
       if @workshop.is_finished(part) { return :finished(part) }
       :built(part, @workshop.percent_built(part))
     }
+    :test(part) => :tested(part, @workshop.write_tests(stamp, part))
+    :clean(part) => :cleaned(part, @workshop.clean_up(stamp, part))
     :idle => :idled
   }
 }

@@ -47,3 +47,13 @@ test "a part that's finished or blocked can't be assigned" {
   expect game.assign([:mina], :features(:clock)) fails :already_finished(:clock)
   expect game.assign([:mina], :features(:invoices)) fails :blocked(:invoices, _)
 }
+
+test "tests and cleanup go to the named part for a week, and then where they're needed most" {
+  var game = Game.new(1)
+  expect game.assign([:otto], each(:tests(:money), :cleanup(:money))) fails :not_started(:money)
+  game.assign([:otto], :tests(:storage))
+  game.assign([:priya], :cleanup(:recipes))
+  expect game.tasks() == [:build(:money), :test(:storage), :clean(:recipes)]
+  game.next_week()
+  expect game.tasks() == [:build(:money), :test(:clock), :clean(:storage)]
+}

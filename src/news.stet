@@ -1,5 +1,6 @@
 // The report that's printed after each week.
 import ./events { Work }
+import ./faults { Fault }
 import ./game { Game }
 import ./product
 import ./prose { bullet, heading }
@@ -36,7 +37,12 @@ fn account(game: Game, work: Work, variety: Int) -> Text {
       "worked on {part.name} ({percent}%){drag}."
     }
     :finished(part) => "finished {part.name}! Crumb can now do {part.output}."
+    :tested(part, []) => "wrote tests for {part.name}. They all pass, for what that's worth."
+    :tested(part, caught) => "wrote tests for {part.name}, and some failed.{fixes(caught)}"
+    :cleaned(part, removed) => "cleaned up {part.name}.{fixes(removed)}"
     :not_needed => "found the job already done, and took some of the credit."
     :idled => "had nothing to do, and {pastimes[variety % pastimes.size]}."
   }
 }
+
+fn fixes(faults: [Fault]) -> Text { faults.map(fault => " FIXED: {fault.cause}.").join("") }

@@ -5,9 +5,9 @@ import ./team { Programmer }
 import ./workshop { Workshop }
 
 // A job may name a target. Without one, or once that's done, the programmer chooses.
-pub type Job = features(Part?)
+pub type Job = features(Part?) | tests(Part?) | cleanup(Part?)
 
-pub type Task = build(Part) | idle
+pub type Task = build(Part) | test(Part) | clean(Part) | idle
 
 pub data Duty { who: Programmer, task: Task }
 
@@ -23,10 +23,12 @@ pub fn plan(jobs: Map<Programmer, Job>, workshop: Workshop) -> List<Duty> {
   duties
 }
 
-// Returns the job that follows a week on this task. Whoever starts a part stays with it.
+// Returns the job that follows a week on this task. Whoever starts to build a part stays with it.
 pub fn next_job(job: Job, task: Task) -> Job {
   match task {
     :build(part) => :features(part)
+    :test(_) => :tests(none)
+    :clean(_) => :cleanup(none)
     :idle => job
   }
 }
@@ -34,7 +36,9 @@ pub fn next_job(job: Job, task: Task) -> Job {
 fn named_task(job: Job, workshop: Workshop) -> Task? {
   match job {
     :features(some(part)) if workshop.can_build(part) => :build(part)
-    :features(_) => none
+    :tests(some(part)) => :test(part)
+    :cleanup(some(part)) => :clean(part)
+    :features(_) | :tests(none) | :cleanup(none) => none
   }
 }
 
@@ -47,6 +51,20 @@ fn chosen_task(job: Job, workshop: Workshop, taken: [Task]) -> Task {
           .min_by(part => taken.count(task => task == :build(part)))
         else return :idle
       :build(part)
+    }
+    :tests(_) => {
+      part = Part.all
+          .filter(part => workshop.is_finished(part) and not taken.has(:test(part)))
+          .min_by(part => workshop.condition(part).test_layers)
+        else return :idle
+      :test(part)
+    }
+    :cleanup(_) => {
+      part = Part.all
+          .filter(part => workshop.condition(part).mess > 0 and not taken.has(:clean(part)))
+          .max_by(part => workshop.condition(part).mess)
+        else return :idle
+      :clean(part)
     }
   }
 }

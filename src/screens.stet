@@ -23,6 +23,8 @@ pub fn help() -> Text {
     WHO is mina, otto, priya or all. They keep a job until you give them another,
     and choose their own targets when you don't. Words can be cut short, as in "n".
       WHO features [PART]       build a part; this is where bugs come from
+      WHO tests [PART]          catch that part's bugs, and keep new ones out
+      WHO cleanup [PART]        clear the mess that breeds bugs and slows work
       next                      work until next Friday
       map, status               show the product, or the studio
       help, quit
@@ -48,18 +50,21 @@ pub fn plan(game: Game) -> Text {
 fn intention(task: Task) -> Text {
   match task {
     :build(part) => "builds {part.name}"
+    :test(part) => "tests {part.name}"
+    :clean(part) => "cleans up {part.name}"
     :idle => "has NOTHING TO DO"
   }
 }
 
 pub fn map(workshop: Workshop) -> Text {
-  var rows: List<List<Text>> = [["PART", "BUILT", "CODE", "RELIES ON"]]
+  var rows: List<List<Text>> = [["PART", "BUILT", "CODE", "TESTS", "RELIES ON"]]
   for part in Part.all {
     condition = workshop.condition(part)
     rows.push([
       part.name,
       progress(workshop, part),
-      if condition.progress == 0 { "" } else { tidiness(condition.mess) },
+      if workshop.is_started(part) { tidiness(condition.mess) } else { "" },
+      "+".repeat(condition.test_layers),
       product.names(workshop.web.needs(part)),
     ])
   }
@@ -81,6 +86,7 @@ pub fn refusal(reason: Refusal) -> Text {
   paragraph(match reason {
     :already_finished(part) => "The {part.name} part is finished already."
     :blocked(part, blockers) => "Work on {part.name} has to wait for {product.names(blockers)}."
+    :not_started(part) => "There's no code in {part.name} yet."
     :no_cash_for_payroll => "You can't pay for another week."
   })
 }

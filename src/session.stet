@@ -45,7 +45,7 @@ pub fn Session.quit(edit self) -> Text {
 fn advice(mistake: Mistake) -> Text {
   prose.paragraph(match mistake {
     :unknown_command => `That isn't a command. Type "help" to see them.`
-    :unknown_job => "Which job? There's only features."
+    :unknown_job => "Which job? There's features, tests and cleanup."
     :unknown_part => "Which part? There's {product.names(Part.all)}."
     :extra_words => `That command has too many words. Type "help" to see how it goes.`
   })

@@ -16,12 +16,25 @@ const slip_chance_per_mess = 2
 // The percentage of slips that land in a part below the one that's being built.
 const collateral_chance = 30
 
-pub data Condition { progress: Int = 0, mess: Int = 0 }
+// Each week of tests adds a layer, which stops this percentage of the part's new faults.
+pub const max_test_layers = 3
+const guard_chance_per_layer = 30
 
-pub type Origin = prototype | building(week: Int, author: Programmer, part: Part)
+// The chance that a cleanup happens to remove each fault in the part.
+const cleanup_chance = 25
+
+pub data Condition { progress: Int = 0, mess: Int = 0, test_layers: Int = 0 }
+
+// Who did something to the code, and when.
+pub data Stamp { week: Int, who: Programmer }
+
+pub type Origin = prototype | building(Stamp, Part) | cleaning(Stamp) | fixing(Stamp, Fault)
+
+pub type Method = tests | cleanup
+pub data Fix { stamp: Stamp, method: Method }
 
 // A fault that has been planted in this game.
-pub data Bug { fault: Fault, origin: Origin }
+pub data Bug { fault: Fault, origin: Origin, fix: Fix? = none }
 
 pub type Workshop {
   pub readonly web: Web,
@@ -49,6 +62,8 @@ pub fn Workshop.percent_built(self, part: Part) -> Int {
   @condition(part).progress * 100 / part.effort
 }
 
+pub fn Workshop.is_started(self, part: Part) -> Bool { @condition(part).progress > 0 }
+
 // Returns the parts that have to be finished before work on this one can start.
 pub fn Workshop.blockers(self, part: Part) -> List<Part> {
   @web.needs(part).filter(used => not @is_finished(used))
@@ -64,21 +79,63 @@ pub fn Workshop.tangles_under(self, part: Part) -> List<Part> {
 }
 
 // Spends a week on a part's features.
-pub fn Workshop.build(edit self, week: Int, who: Programmer, part: Part) {
+pub fn Workshop.build(edit self, stamp: Stamp, part: Part) {
   require @can_build(part)
 
+  who = stamp.who
   needs = @web.needs(part)
   mess = @condition(part).mess + needs.sum(used => @condition(used).mess)
-  if dice.happens(edit @rng, who.slip_chance + mess * slip_chance_per_mess) {
-    is_collateral = not needs.is_empty() and dice.happens(edit @rng, collateral_chance)
-    victim = if is_collateral { needs[@rng.below(needs.size)] } else { part }
-    @plant(victim, :building(week, who, part))
-  }
+  is_collateral = not needs.is_empty() and dice.happens(edit @rng, collateral_chance)
+  victim = if is_collateral { needs[@rng.below(needs.size)] } else { part }
+  @risk_slip(victim, who.slip_chance + mess * slip_chance_per_mess, :building(stamp, part))
 
   pace = who.pace - @tangles_under(part).size
   edit condition = @conditions[Int(part)]
   condition.progress = min(condition.progress + pace, part.effort)
   condition.mess += who.mess
+}
+
+// Spends a week on a part's tests, and returns the faults that were caught and fixed.
+pub fn Workshop.write_tests(edit self, stamp: Stamp, part: Part) -> List<Fault> {
+  var caught = List<Fault>()
+  for fault in @faults_in(part) {
+    if dice.happens(edit @rng, fault.kind.test_chance + stamp.who.test_bonus) { caught.push(fault) }
+  }
+
+  edit condition = @conditions[Int(part)]
+  condition.test_layers = min(condition.test_layers + 1, max_test_layers)
+  for fault in caught { @fix(fault, Fix { stamp, method: :tests }) }
+  caught
+}
+
+// Spends a week on a part's mess, and returns the faults that went with it.
+pub fn Workshop.clean_up(edit self, stamp: Stamp, part: Part) -> List<Fault> {
+  var removed = List<Fault>()
+  for fault in @faults_in(part) {
+    if dice.happens(edit @rng, cleanup_chance) { removed.push(fault) }
+  }
+
+  for fault in removed { @fix(fault, Fix { stamp, method: :cleanup }) }
+  @risk_slip(part, stamp.who.slip_chance / 2, :cleaning(stamp))
+  @conditions[Int(part)].mess = 0
+  removed
+}
+
+fn Workshop.faults_in(self, part: Part) -> List<Fault> {
+  @bugs.filter(bug => bug.fault.part == part and bug.fix is none).map(bug => bug.fault)
+}
+
+// A fix is a change like any other, so it may plant a new fault.
+fn Workshop.fix(edit self, fault: Fault, fix: Fix) {
+  at = @bugs.find_where(bug => bug.fault == fault) else panic("only a planted fault is fixed")
+  @bugs[at].fix = fix
+  @risk_slip(fault.part, fix.stamp.who.slip_chance / 2, :fixing(fix.stamp, fault))
+}
+
+fn Workshop.risk_slip(edit self, part: Part, chance: Int, origin: Origin) {
+  if not dice.happens(edit @rng, chance) { return }
+  if dice.happens(edit @rng, @condition(part).test_layers * guard_chance_per_layer) { return }
+  @plant(part, origin)
 }
 
 // Gives the part a fault that it has never had, unless it has had them all.

@@ -1,11 +1,13 @@
 fn new_workshop(seed: u32) -> Workshop { Workshop.new(Web.new(seed), seed) }
 
+fn by(who: Programmer) -> Stamp { Stamp { week: 1, who } }
+
 // Has one programmer build the whole product, and returns the number of weeks that it took.
 fn Workshop.build_all(edit self, who: Programmer) -> Int {
   var weeks = 0
   while Part.all.first_where(part => @can_build(part)) is some(part) {
     weeks += 1
-    @build(weeks, who, part)
+    @build(Stamp { week: weeks, who }, part)
   }
 
   weeks
@@ -25,10 +27,10 @@ test "a part waits for those that it relies on" {
 
 test "a tangled part slows down the work above it" {
   var workshop = new_workshop(1)
-  workshop.build(1, :otto, :accounts)
+  workshop.build(by(:otto), :accounts)
   expect workshop.condition(:accounts).progress == 3
   workshop.conditions[Int(Part.storage)].mess = tangled_mess
-  workshop.build(2, :otto, :accounts)
+  workshop.build(by(:otto), :accounts)
   expect workshop.condition(:accounts).progress == 5
 }
 
@@ -41,8 +43,8 @@ test "anyone can finish, and plants faults only in or just below their work" (
   expect Part.all.all(part => workshop.is_finished(part))
   expect Set.of(workshop.bugs.map(bug => bug.fault)).size == workshop.bugs.size
   for bug in workshop.bugs {
-    :building(_, author, part) = bug.origin else continue
-    expect author == who
+    :building(stamp, part) = bug.origin else continue
+    expect stamp.who == who
     expect bug.fault.part == part or workshop.web.needs(part).has(bug.fault.part)
   }
 }
@@ -57,4 +59,57 @@ test "Mina is faster than Otto, and plants more faults" {
   }
 
   expect mina_bugs > otto_bugs
+}
+
+// Returns a workshop whose only bug is this one.
+fn harboring(fault: Fault, seed: Int) -> Workshop {
+  Workshop { ..new_workshop(u32(seed)), bugs: [Bug { fault, origin: :prototype }] }
+}
+
+// Counts the games, out of 200, in which `trial` comes out true.
+fn frequency(fault: Fault, trial: fn(edit Workshop) -> Bool) -> Int {
+  var count = 0
+  for seed in 0..200 {
+    var workshop = harboring(fault, seed)
+    if trial(edit workshop) { count += 1 }
+  }
+
+  count
+}
+
+fn catches(fault: Fault, who: Programmer, part: Part) -> Int {
+  frequency(fault, (edit workshop) => workshop.write_tests(by(who), part).has(fault))
+}
+
+test "tests catch plain faults best, and only in the part that's tested" {
+  expect catches(:epoch, :otto, :clock) > catches(:epoch, :mina, :clock)
+  expect catches(:epoch, :mina, :clock) > catches(:summer_time, :mina, :clock)
+  expect catches(:summer_time, :mina, :clock) > catches(:torn_tick, :mina, :clock)
+  expect catches(:epoch, :otto, :network) == 0
+}
+
+test "the faults that are reported as fixed are just those that were" (seed: u32, is_test: Bool) {
+  var workshop = new_workshop(seed)
+  _ = workshop.build_all(:mina)
+  for part in Part.all {
+    before = workshop.faults_in(part)
+    reported = if is_test {
+      workshop.write_tests(by(:mina), part)
+    } else {
+      workshop.clean_up(by(:mina), part)
+    }
+
+    expect reported == before.filter(fault => not workshop.faults_in(part).has(fault))
+  }
+}
+
+test "cleanup removes the mess, and can plant a fault unless tests stop it" {
+  slips = [0, max_test_layers][..].map(layers => frequency(:epoch, (edit workshop) => {
+    workshop.conditions[Int(Part.storage)].test_layers = layers
+    _ = workshop.clean_up(by(:mina), :storage)
+    expect workshop.condition(:storage).mess == 0
+    workshop.bugs.size > 1
+  }))
+
+  expect slips[0] > 30 and slips[1] < 15
 }
