@@ -1,9 +1,10 @@
 // What the player gets to hear about. Planting a fault isn't an event, so that it stays a secret.
 import ./faults { Fault }
+import ./market { News }
 import ./product { Part }
 import ./team { Programmer }
 
-pub type Event = worked(Programmer, Work)
+pub type Event = worked(Programmer, Work) | heard(News)
 
 // What came of a programmer's week.
 pub type Work =

@@ -1,5 +1,6 @@
 // The studio as a whole: its cash, its programmers' jobs, and the passing weeks.
 import ./events { Entry, Event, Work }
+import ./market { Market, Release }
 import ./planning { Duty, Job, Task }
 import ./product { Part, Web }
 import ./team { Programmer }
@@ -7,6 +8,7 @@ import ./workshop { Stamp, Workshop }
 
 // All amounts are in dollars.
 pub const payroll = 3000
+pub const postage = 400
 const starting_cash = 26 * payroll
 
 pub type Game {
@@ -14,6 +16,7 @@ pub type Game {
   pub readonly week: Int,  // This many weeks have been worked, and it's Friday afternoon.
   pub readonly cash: Int,
   pub readonly workshop: Workshop,
+  pub readonly market: Market,
   pub readonly diary: List<Entry>,
   jobs: Map<Programmer, Job>,
 }
@@ -25,6 +28,8 @@ pub type Refusal =
   | blocked(Part, List<Part>)
   | not_started(Part)
   | no_cash_for_payroll
+  | no_cash_for_postage
+  | already_shipped
 
 pub fn Game.new(seed: u32) -> Game {
   claim result.week == 0 and result.cash == 26 * payroll
@@ -34,6 +39,7 @@ pub fn Game.new(seed: u32) -> Game {
     week: 0,
     cash: starting_cash,
     workshop: Workshop.new(Web.new(seed), seed),
+    market: Market.new(seed),
     diary: [],
     jobs: Map.of(Programmer.all, who => (who, Job.features(none))),
   }
@@ -61,10 +67,22 @@ fn Game.objection(self, job: Job) -> Refusal? {
   }
 }
 
+// Posts a disk to every customer. Nobody has it yet when this returns.
+pub fn Game.ship(edit self) {
+  claim if fails { identical(self, old self) }
+
+  if @market.releases.last()?.week == @week { fail Refusal.already_shipped }
+  if @cash < postage { fail Refusal.no_cash_for_postage }
+  @cash -= postage
+  @market.post(Release { week: @week, build: @workshop.snapshot() })
+}
+
 pub fn Game.next_week(edit self) {
   claim fails == (old @cash < payroll)
   claim if fails { identical(self, old self) }
-  claim if succeeds { @week == old @week + 1 and @cash == old @cash - payroll }
+  claim if succeeds {
+    @week == old @week + 1 and @cash == old @cash - payroll + @market.income()
+  }
 
   if not @can_pay_wages() { fail Refusal.no_cash_for_payroll }
   @cash -= payroll
@@ -75,6 +93,9 @@ pub fn Game.next_week(edit self) {
     @record(:worked(duty.who, work))
     @jobs[duty.who] = planning.next_job(@jobs[duty.who], duty.task)
   }
+
+  for news in @market.pass_week() { @record(:heard(news)) }
+  @cash += @market.income()
 }
 
 fn Game.carry_out(edit self, duty: Duty) -> Work {

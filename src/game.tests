@@ -57,3 +57,25 @@ test "tests and cleanup go to the named part for a week, and then where they're 
   game.next_week()
   expect game.tasks() == [:build(:money), :test(:clock), :clean(:storage)]
 }
+
+test "a release holds the finished parts as they were that Friday, and costs postage" {
+  var game = Game.new(1)
+  game.skip(1)
+  game.ship()
+  expect game.ship() fails :already_shipped
+  expect game.cash == 25 * payroll - postage
+  shipped = game.workshop.snapshot()
+  expect shipped.parts == [:storage, :clock, :network, :recipes]
+  game.skip(1)
+  expect game.cash == 24 * payroll - postage + market.fee
+  game.assign(Programmer.all, :tests(none))
+  game.skip(8)
+  expect game.workshop.snapshot() != shipped
+  expect game.market.releases == [Release { week: 1, build: shipped }]
+}
+
+test "postage can't be paid from an empty account" {
+  var game = Game.new(1)
+  game.skip(26)
+  expect game.ship() fails :no_cash_for_postage
+}

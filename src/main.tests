@@ -9,7 +9,7 @@ test "a job is assigned, and a week is worked" with scenarios {
     expect result.exit_code == 0 and result.stderr == ""
     expect result.stdout.contains("== Friday of week 1 ==")
     expect result.stdout.contains("  * Otto worked on money (18%).\n")
-    expect result.stdout.contains("Cash: $75,000, or 25 weeks of wages.")
+    expect result.stdout.contains("$75,000 (25 weeks of wages)")
   })
 }
 

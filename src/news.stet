@@ -2,8 +2,10 @@
 import ./events { Work }
 import ./faults { Fault }
 import ./game { Game }
+import ./market { News }
 import ./product
 import ./prose { bullet, heading }
+import ./release_notes { version_name }
 
 const pastimes: List<Text> = [
   "set a new record at Minesweeper",
@@ -15,9 +17,27 @@ const pastimes: List<Text> = [
 pub fn report(game: Game) -> Text {
   var page = heading("Friday of week {game.week}")
   for at, event in game.news() {
-    match event {
-      :worked(who, work) => page.add(bullet("{who.title} {account(game, work, game.week + at)}"))
+    if event is :worked(who, work) {
+      page.add(bullet("{who.title} {account(game, work, game.week + at)}"))
     }
+  }
+
+  page
+    + gossip(game, game.news().filter_map(event => if event is :heard(news) { news } else { none }))
+}
+
+fn gossip(game: Game, heard: [News]) -> Text {
+  latest = version_name(game.market.releases.size - 1)
+  var page = "", installers = List<Text>()
+  for news in heard {
+    match news {
+      :joined(baker) => page.add(bullet("New customer: {baker.title} of {baker.shop}."))
+      :installed(baker) => installers.push(baker.title)
+    }
+  }
+
+  if not installers.is_empty() {
+    page.add(bullet("{prose.listing(installers)} installed {latest}."))
   }
 
   page

@@ -1,9 +1,11 @@
 // The pages that the player can call up at any time.
 import unicode
-import ./game { Game, Refusal, payroll }
+import ./game { Game, Refusal, payroll, postage }
+import ./market { Market }
 import ./planning { Task }
 import ./product { Part }
 import ./prose { bullet, dollars, heading, paragraph }
+import ./release_notes { version_name }
 import ./team { Programmer }
 import ./workshop { Workshop, tangled_mess }
 
@@ -25,8 +27,9 @@ pub fn help() -> Text {
       WHO features [PART]       build a part; this is where bugs come from
       WHO tests [PART]          catch that part's bugs, and keep new ones out
       WHO cleanup [PART]        clear the mess that breeds bugs and slows work
-      next                      work until next Friday
-      map, status               show the product, or the studio
+      next                      work until next Friday, for {dollars(payroll)} in wages
+      ship                      post a release, for {dollars(postage)}; customers pay {dollars(market.fee)} a week
+      map, status, customers, releases      look at things
       help, quit
 
     """
@@ -35,8 +38,9 @@ pub fn help() -> Text {
 pub fn status(game: Game) -> Text {
   finished = Part.all.count(part => game.workshop.is_finished(part))
   weeks_left = (game.cash / payroll).with_noun("week", "weeks")
-  var page = "\nCash: {dollars(game.cash)}, or {weeks_left} of wages. "
-  page.add("Parts finished: {finished} of {Part.all.size}.\n")
+  customers = game.market.customers.size.with_noun("customer", "customers")
+  var page = "\n{dollars(game.cash)} ({weeks_left} of wages) | {finished} of {Part.all.size} parts"
+  page.add(" | {customers}\n")
   page + plan(game)
 }
 
@@ -82,11 +86,24 @@ fn tidiness(mess: Int) -> Str {
   if mess >= tangled_mess { "tangled" } else if mess >= tangled_mess / 2 { "messy" } else { "tidy" }
 }
 
+pub fn customers(market: Market) -> Text {
+  if market.customers.is_empty() { return "You have no customers. They come after you ship.\n" }
+
+  var rows: List<List<Text>> = [["CUSTOMER", "RUNS", "HABIT"]]
+  for baker, customer in market.customers {
+    rows.push([baker.title, version_name(customer.version), baker.habit.description])
+  }
+
+  unicode.format_table(rows, [])
+}
+
 pub fn refusal(reason: Refusal) -> Text {
   paragraph(match reason {
     :already_finished(part) => "The {part.name} part is finished already."
     :blocked(part, blockers) => "Work on {part.name} has to wait for {product.names(blockers)}."
     :not_started(part) => "There's no code in {part.name} yet."
     :no_cash_for_payroll => "You can't pay for another week."
+    :no_cash_for_postage => "You can't afford the stamps."
+    :already_shipped => "You've shipped once this Friday, and the post office has closed."
   })
 }

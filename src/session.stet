@@ -4,6 +4,7 @@ import ./game { Game }
 import ./news
 import ./product { Part }
 import ./prose
+import ./release_notes
 import ./screens
 
 pub type Session { pub readonly game: Game, pub readonly is_over: Bool = false }
@@ -30,8 +31,14 @@ fn Session.obey(edit self, command: Command) -> Text {
       @game.next_week()
       news.report(@game) + screens.status(@game)
     }
+    :plain(:ship) => {
+      @game.ship()
+      release_notes.latest(@game.market.releases) + screens.status(@game)
+    }
     :plain(:status) => screens.status(@game)
     :plain(:map) => screens.map(@game.workshop)
+    :plain(:customers) => screens.customers(@game.market)
+    :plain(:releases) => release_notes.history(@game.market.releases)
     :plain(:help) => screens.help()
     :plain(:quit) => @quit()
   }

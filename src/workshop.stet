@@ -1,5 +1,6 @@
 // The studio's own copy of the code, and the work that's done on it. No customer ever runs this.
 import random { Rng }
+import ./builds { Build }
 import ./dice
 import ./faults { Fault }
 import ./product { Part, Web }
@@ -76,6 +77,19 @@ pub fn Workshop.can_build(self, part: Part) -> Bool {
 // Returns the parts whose mess slows down work on this one.
 pub fn Workshop.tangles_under(self, part: Part) -> List<Part> {
   @web.needs(part).filter(used => @condition(used).mess >= tangled_mess)
+}
+
+// Returns what a release would hold: the finished parts, with the faults that they have today.
+pub fn Workshop.snapshot(self) -> Build {
+  claim every fault: Fault {
+    result.faults.has(fault)
+      == (result.parts.has(fault.part)
+        and (any bug in @bugs { bug.fault == fault and bug.fix is none }))
+  }
+
+  parts = Part.all.filter(part => @is_finished(part))
+  faults = @bugs.filter(bug => bug.fix is none and parts.has(bug.fault.part)).map(bug => bug.fault)
+  Build { parts, faults, logged: [] }
 }
 
 // Spends a week on a part's features.

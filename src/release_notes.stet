@@ -1,0 +1,56 @@
+// What the studio tells its customers about each release.
+import ./builds { Build }
+import ./faults { Fault }
+import ./market { Release }
+import ./prose { bullet }
+
+const excuses: List<Text> = [
+  "Fixed a very rare case:",
+  "No longer true:",
+  "Following valued feedback, we have retired this feature:",
+  "You need never again say:",
+]
+
+pub fn version_name(version: Int) -> Text { "0.{version + 1}" }
+
+pub fn latest(releases: [Release]) -> Text { notes(releases, releases.size - 1) }
+
+pub fn history(releases: [Release]) -> Text {
+  if releases.is_empty() { return "You haven't shipped anything.\n" }
+  List.filled_by(releases.size, version => notes(releases, version)).join("")
+}
+
+fn notes(releases: [Release], version: Int) -> Text {
+  release = releases[version]
+  before = if version == 0 {
+    Build { parts: [], faults: [], logged: [] }
+  } else {
+    releases[version - 1].build
+  }
+
+  var page = prose.heading("Crumb {version_name(version)}: release notes, week {release.week}")
+  for change in changes(before, release.build) { page.add(bullet(change)) }
+  page
+}
+
+fn changes(before: Build, after: Build) -> List<Text> {
+  var lines = List<Text>()
+  added = after.parts.filter(part => not before.parts.has(part))
+  if not added.is_empty() {
+    lines.push("NEW! Crumb now does {prose.listing(added.map(part => "{part.output}"))}.")
+  }
+
+  for fault in before.faults {
+    if not after.faults.has(fault) { lines.push(apology(fault)) }
+  }
+
+  if lines.is_empty() {
+    lines.push("Various improvements. The label on the disk is a new color.")
+  }
+
+  lines
+}
+
+fn apology(fault: Fault) -> Text {
+  "{excuses[Int(fault) % excuses.size]} \"My {fault.part.output} {fault.effect}.\""
+}
