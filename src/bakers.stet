@@ -7,15 +7,16 @@ pub table Habit | install_chance: Int | description: Str {
   stubborn      | 15                  | "distrusts new disks"
 }
 
-pub table Baker | title: Str        | shop: Str             | habit: Habit {
-  pym           | "Mrs. Pym"        | "Pym's Buns"          | :busy
-  gus           | "Gus"             | "Dough or Die"        | :eager
-  colonel       | "Col. Hathersage" | "The Regimental Rusk" | :stubborn
-  agnes         | "Sister Agnes"    | "Our Daily Bread"     | :busy
-  thierry       | "Thierry"         | "Le Pain Perdu"       | :busy
-  moonbeam      | "Moonbeam"        | "The Conscious Crust" | :stubborn
-  okafor        | "Dr. Okafor"      | "Proof Positive"      | :eager
-  sal           | "Big Sal"         | "Legitimate Cannoli"  | :busy
-  timmy         | "Timmy, age 9"    | "Grandma's Pies"      | :eager
-  voss          | "Ms. Voss"        | "Torte & Voss"        | :stubborn
+// `patience` is what a baker starts with. Each fault that they meet uses some up.
+pub table Baker | title: Str        | shop: Str             | habit: Habit | patience: Int {
+  pym           | "Mrs. Pym"        | "Pym's Buns"          | :busy        | 12
+  gus           | "Gus"             | "Dough or Die"        | :eager       | 8
+  colonel       | "Col. Hathersage" | "The Regimental Rusk" | :stubborn    | 10
+  agnes         | "Sister Agnes"    | "Our Daily Bread"     | :busy        | 14
+  thierry       | "Thierry"         | "Le Pain Perdu"       | :busy        | 8
+  moonbeam      | "Moonbeam"        | "The Conscious Crust" | :stubborn    | 12
+  okafor        | "Dr. Okafor"      | "Proof Positive"      | :eager       | 10
+  sal           | "Big Sal"         | "Legitimate Cannoli"  | :busy        | 10
+  timmy         | "Timmy, age 9"    | "Grandma's Pies"      | :eager       | 10
+  voss          | "Ms. Voss"        | "Torte & Voss"        | :stubborn    | 8
 }

@@ -34,12 +34,13 @@ pub type Refusal =
 pub fn Game.new(seed: u32) -> Game {
   claim result.week == 0 and result.cash == 26 * payroll
 
+  web = Web.new(seed)
   Game {
     seed,
     week: 0,
     cash: starting_cash,
-    workshop: Workshop.new(Web.new(seed), seed),
-    market: Market.new(seed),
+    workshop: Workshop.new(web, seed),
+    market: Market.new(web, seed),
     diary: [],
     jobs: Map.of(Programmer.all, who => (who, Job.features(none))),
   }
@@ -94,7 +95,7 @@ pub fn Game.next_week(edit self) {
     @jobs[duty.who] = planning.next_job(@jobs[duty.who], duty.task)
   }
 
-  for news in @market.pass_week() { @record(:heard(news)) }
+  for news in @market.pass_week(@week) { @record(:heard(news)) }
   @cash += @market.income()
 }
 

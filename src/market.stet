@@ -2,8 +2,10 @@
 // workshop, so a fix only gets here inside a release.
 import random { Rng }
 import ./bakers { Baker }
-import ./builds { Build }
+import ./builds { Build, Symptom }
 import ./dice
+import ./faults { Fault }
+import ./product { Web }
 
 // What each customer pays for a week, in dollars.
 pub const fee = 120
@@ -11,23 +13,56 @@ pub const fee = 120
 // The percentage of weeks in which a waiting prospect signs up.
 const signup_chance = 70
 
+// A customer uses one of this many corners of the product each week, and each fault lives in one.
+const corners = 14
+
+// The patience that's lost to a fault, and won back by a quiet week or by a fix that was asked for.
+const annoyance = 2
+const calm = 1
+const gratitude = 3
+
+// A customer waits this many weeks before writing about the same fault again.
+const weeks_between_letters = 4
+
 // A version is a position in the list of releases.
 pub data Release { week: Int, build: Build }
 
-pub data Customer { version: Size }
+// One who has left stays in the books, and never comes back.
+pub data Customer { version: Size, patience: Int }
 
-pub type News = joined(Baker) | installed(Baker)
+pub type Mood = puzzled | furious | leaving
+
+// A complaint. Its writer knows the symptom's effect and where it's seen, but not its trail.
+pub data Letter { week: Int, from: Baker, version: Size, symptom: Symptom, mood: Mood }
+
+pub type News = joined(Baker) | installed(Baker) | thanked(Baker, Fault)
 
 pub type Market {
+  pub readonly web: Web,
   pub readonly releases: List<Release>,
   pub readonly customers: Map<Baker, Customer>,
+  pub readonly letters: List<Letter>,
   rng: Rng,
 }
   // Everyone runs something that was really released.
   claim every _, customer in @customers { customer.version < @releases.size }
 
-pub fn Market.new(seed: u32) -> Market {
-  Market { releases: [], customers: Map(), rng: random.stream(seed, 2) }
+  // Every complaint is about a fault in the version that it names, seen in the faulty part or in
+  // one that depends on it.
+  claim every letter in @letters {
+    letter.version < @releases.size
+      and builds.is_real(@web, @releases[letter.version].build, letter.symptom)
+  }
+
+pub fn Customer.has_left(self) -> Bool { @patience <= 0 }
+
+pub fn Customer.mood(self, baker: Baker) -> Mood {
+  if @has_left() { return :leaving }
+  if @patience * 2 <= baker.patience { :furious } else { :puzzled }
+}
+
+pub fn Market.new(web: Web, seed: u32) -> Market {
+  Market { web, releases: [], customers: Map(), letters: [], rng: random.stream(seed, 2) }
 }
 
 pub fn Market.post(edit self, take release: Release) {
@@ -37,27 +72,73 @@ pub fn Market.post(edit self, take release: Release) {
   @releases.push(release)
 }
 
-pub fn Market.income(self) -> Int { @customers.size * fee }
+// Returns the customers who haven't left.
+pub fn Market.subscribers(self) -> List<Baker> {
+  Baker.all.filter(baker => @customers.get(baker) is some(customer) and not customer.has_left())
+}
 
-pub fn Market.pass_week(edit self) -> List<News> {
+pub fn Market.income(self) -> Int { @subscribers().size * fee }
+
+// The week's complaints are added to `letters`, and the rest of its news is returned.
+pub fn Market.pass_week(edit self, week: Int) -> List<News> {
   claim @releases == old @releases
 
   var news = List<News>()
   if @releases.is_empty() { return news }
 
-  for baker in @customers.keys() {
+  for baker in @subscribers() {
     if dice.happens(edit @rng, baker.habit.install_chance) { @install_latest(baker, edit news) }
   }
 
   @attract(edit news)
+  for baker in @subscribers() { @use_product(week, baker) }
   news
 }
 
 fn Market.install_latest(edit self, baker: Baker, edit news: List<News>) {
   latest = @releases.size - 1
-  if @customers[baker].version == latest { return }
+  previous = @customers[baker].version
+  if previous == latest { return }
   @customers[baker].version = latest
   news.push(:installed(baker))
+
+  cured = @releases[previous].build.faults.first_where(fault => {
+    not @releases[latest].build.faults.has(fault) and @last_letter(baker, fault) is not none
+  }) else return
+
+  news.push(:thanked(baker, cured))
+  @change_patience(baker, gratitude)
+}
+
+fn Market.use_product(edit self, week: Int, baker: Baker) {
+  version = @customers[baker].version
+  symptom = stumble(@web, @releases[version].build, edit @rng) else {
+    @change_patience(baker, calm)
+    return
+  }
+
+  @change_patience(baker, -annoyance)
+  mood = @customers[baker].mood(baker)
+  wrote_lately = @last_letter(baker, symptom.fault) is some(letter)
+    and week - letter.week < weeks_between_letters
+  if mood == :leaving or not wrote_lately {
+    @letters.push(Letter { week, from: baker, version, symptom, mood })
+  }
+}
+
+// Returns what goes wrong in a week of using this build, if anything does.
+fn stumble(web: Web, build: Build, edit rng: Rng) -> Symptom? {
+  fault = try build.faults.get(rng.below(max(corners, build.faults.size)))
+  build.provoke(web, fault, edit rng)
+}
+
+fn Market.change_patience(edit self, baker: Baker, amount: Int) {
+  edit customer = @customers[baker]
+  customer.patience = min(customer.patience + amount, baker.patience)
+}
+
+fn Market.last_letter(self, baker: Baker, fault: Fault) -> read Letter? {
+  @letters.last_where(letter => letter.from == baker and letter.symptom.fault == fault)
 }
 
 // The prototype is worth buying for two bakers, and each further part wins over one more.
@@ -67,6 +148,6 @@ fn Market.attract(edit self, edit news: List<News>) {
   if not @customers.is_empty() and not dice.happens(edit @rng, signup_chance) { return }
 
   baker = @rng.choice(Baker.all.filter(baker => not @customers.has(baker))) else return
-  @customers[baker] = Customer { version: latest }
+  @customers[baker] = Customer { version: latest, patience: baker.patience }
   news.push(:joined(baker))
 }

@@ -1,4 +1,3 @@
-import ./faults { Fault }
 import ./product { Part }
 
 fn release_with(faults: [Fault]) -> Release {
@@ -7,20 +6,20 @@ fn release_with(faults: [Fault]) -> Release {
 
 fn Market.pass(edit self, weeks: Int) -> List<News> {
   var news = List<News>()
-  for _ in 0..weeks { news += @pass_week() }
+  for week in 1..=weeks { news += @pass_week(week) }
   news
 }
 
 // Returns a market in which every baker runs a first release that has no faults.
 fn sold_out(seed: u32) -> Market {
-  var market = Market.new(seed)
+  var market = Market.new(Web.new(seed), seed)
   market.post(release_with([]))
-  while market.customers.size < Baker.all.size { _ = market.pass_week() }
+  while market.customers.size < Baker.all.size { _ = market.pass(1) }
   market
 }
 
 test "nobody buys before there's a release, and a small one sells little" {
-  var market = Market.new(1)
+  var market = Market.new(Web.new(1), 1)
   expect market.pass(10).is_empty() and market.income() == 0
   parts: List<Part> = [:storage, :clock, :network, :recipes]
   market.post(Release { week: 10, build: Build { parts, faults: [], logged: [] } })
@@ -38,4 +37,40 @@ test "a disk takes at least a week to be installed, and some bakers take longer"
   expect market.customers.any((_, customer) => customer.version == 0)
   _ = market.pass(60)
   expect market.customers.all((_, customer) => customer.version == 1)
+}
+
+test "nobody complains about a release that has no faults" (seed: u32) {
+  var market = sold_out(seed)
+  _ = market.pass(30)
+  expect market.letters.is_empty() and market.subscribers().size == Baker.all.size
+}
+
+test "a posted fix helps only those who have installed it" {
+  var market = sold_out(1)
+  market.post(release_with([:epoch, :noon, :dozen]))
+  _ = market.pass(30)
+  market.post(release_with([]))
+  var late_letters = 0, thanks = 0
+  for week in 31..90 {
+    thanks += market.pass_week(week).count(news => news is :thanked(_, _))
+    for letter in market.letters.filter(letter => letter.week == week) {
+      expect letter.version == 1 and market.customers[letter.from].version == 1
+      late_letters += 1
+    }
+  }
+
+  expect late_letters > 0 and thanks > 0
+}
+
+test "a dreadful release drives everyone away for good, each with a last letter" (seed: u32) {
+  var market = sold_out(seed)
+  market.post(release_with(Fault.all))
+  _ = market.pass(200)
+  for baker in Baker.all {
+    moods = market.letters.filter(letter => letter.from == baker).map(letter => letter.mood)
+    expect moods.first() == :puzzled and moods.find(:leaving) == moods.size - 1
+  }
+
+  market.post(release_with([]))
+  expect market.pass(10).is_empty() and market.income() == 0
 }

@@ -33,6 +33,7 @@ fn gossip(game: Game, heard: [News]) -> Text {
     match news {
       :joined(baker) => page.add(bullet("New customer: {baker.title} of {baker.shop}."))
       :installed(baker) => installers.push(baker.title)
+      :thanked(_, _) => {}
     }
   }
 

@@ -38,7 +38,7 @@ pub fn help() -> Text {
 pub fn status(game: Game) -> Text {
   finished = Part.all.count(part => game.workshop.is_finished(part))
   weeks_left = (game.cash / payroll).with_noun("week", "weeks")
-  customers = game.market.customers.size.with_noun("customer", "customers")
+  customers = game.market.subscribers().size.with_noun("customer", "customers")
   var page = "\n{dollars(game.cash)} ({weeks_left} of wages) | {finished} of {Part.all.size} parts"
   page.add(" | {customers}\n")
   page + plan(game)
@@ -89,9 +89,15 @@ fn tidiness(mess: Int) -> Str {
 pub fn customers(market: Market) -> Text {
   if market.customers.is_empty() { return "You have no customers. They come after you ship.\n" }
 
-  var rows: List<List<Text>> = [["CUSTOMER", "RUNS", "HABIT"]]
+  var rows: List<List<Text>> = [["CUSTOMER", "RUNS", "MOOD", "HABIT"]]
   for baker, customer in market.customers {
-    rows.push([baker.title, version_name(customer.version), baker.habit.description])
+    mood = match customer.mood(baker) {
+      :puzzled => if customer.patience == baker.patience { "content" } else { "grumbling" }
+      :furious => "FURIOUS"
+      :leaving => "gone"
+    }
+
+    rows.push([baker.title, version_name(customer.version), mood, baker.habit.description])
   }
 
   unicode.format_table(rows, [])
