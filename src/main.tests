@@ -13,6 +13,15 @@ test "a job is assigned, and a week is worked" with scenarios {
   })
 }
 
+test "shipping the prototype brings customers, and then letters" with scenarios {
+  with_game(() => {
+    output = run_command("--seed 1", input: "ship\n" + "next\n".repeat(8)).stdout
+    expect output.contains("== Crumb 0.1: release notes, week 0 ==")
+    expect output.contains("  * New customer: ")
+    expect output.contains("  .-- NEW complaint 1, from ")
+  })
+}
+
 test "the end of the input is like quitting, and nothing is read after that" with scenarios {
   with_game(() => {
     expect run_command("--seed 1", input: "next")

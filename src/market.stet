@@ -79,6 +79,15 @@ pub fn Market.subscribers(self) -> List<Baker> {
 
 pub fn Market.income(self) -> Int { @subscribers().size * fee }
 
+// Letters that describe the same effect are filed as one complaint. This returns the fault behind
+// each complaint, in the order that they first came in.
+pub fn Market.complaints(self) -> List<Fault> {
+  Set.of(@letters.map(letter => letter.symptom.fault)).keys()
+}
+
+// The player knows a complaint by this number, which starts at 1.
+pub fn Market.complaint_number(self, fault: Fault) -> Int? { (try @complaints().find(fault)) + 1 }
+
 // The week's complaints are added to `letters`, and the rest of its news is returned.
 pub fn Market.pass_week(edit self, week: Int) -> List<News> {
   claim @releases == old @releases

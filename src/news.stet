@@ -2,6 +2,7 @@
 import ./events { Work }
 import ./faults { Fault }
 import ./game { Game }
+import ./mail
 import ./market { News }
 import ./product
 import ./prose { bullet, heading }
@@ -22,18 +23,23 @@ pub fn report(game: Game) -> Text {
     }
   }
 
+  page.add(gossip(game, game.news()
+    .filter_map(event => if event is :heard(news) { news } else { none })))
+  for at, letter in game.market.letters {
+    if letter.week == game.week { page.add(mail.complaint(game.market, at)) }
+  }
+
   page
-    + gossip(game, game.news().filter_map(event => if event is :heard(news) { news } else { none }))
 }
 
 fn gossip(game: Game, heard: [News]) -> Text {
   latest = version_name(game.market.releases.size - 1)
-  var page = "", installers = List<Text>()
+  var page = "", postcards = "", installers = List<Text>()
   for news in heard {
     match news {
       :joined(baker) => page.add(bullet("New customer: {baker.title} of {baker.shop}."))
       :installed(baker) => installers.push(baker.title)
-      :thanked(_, _) => {}
+      :thanked(baker, fault) => postcards.add(mail.thanks(game.market, baker, fault))
     }
   }
 
@@ -41,7 +47,7 @@ fn gossip(game: Game, heard: [News]) -> Text {
     page.add(bullet("{prose.listing(installers)} installed {latest}."))
   }
 
-  page
+  page + postcards
 }
 
 // `variety` chooses among wordings that mean the same.

@@ -1,0 +1,98 @@
+// The customers' letters, each in its writer's own voice.
+import ./bakers { Baker }
+import ./faults { Fault }
+import ./market { Letter, Market, Mood }
+import ./prose { paragraph }
+import ./release_notes { version_name }
+
+table greeting(baker: Baker) -> Str {
+  :pym      => "Dear young people,"
+  :gus      => "Hey Crumb,"
+  :colonel  => "Sirs,"
+  :agnes    => "Peace be with you, but"
+  :thierry  => "Messieurs-dames,"
+  :moonbeam => "Greetings, fellow travelers. I sense that"
+  :okafor   => "I can report, from a sample of forty, that"
+  :sal      => "A funny thing:"
+  :timmy    => "Dear computer people,"
+  :voss     => "WHEREAS I have paid in full,"
+}
+
+// A baker takes these closing lines in turn.
+table remarks(baker: Baker, mood: Mood) -> List<Text> {
+  :pym      | :puzzled => ["I expect it's something I did.", "I have tried dusting it.", "My nephew has looked, and now it also beeps."]
+  :pym      | :furious => ["I am not cross. I am disappointed.", "I have said a word that I last used in 1956."]
+  :pym      | :leaving => ["I have gone back to my pencil. No bun is enclosed."]
+  :gus      | :puzzled => ["Kind of metal, but no.", "Is that a feature?", "I hit it, and that didn't help."]
+  :gus      | :furious => ["I GET UP AT THREE FOR THIS.", "WE ARE WRITING A SONG ABOUT YOU."]
+  :gus      | :leaving => ["I HAVE BAKED YOUR DISK. IT CAME OUT BETTER."]
+  :colonel  | :puzzled => ["See to it.", "I expect a name by Monday.", "This never happened with carbon paper."]
+  :colonel  | :furious => ["I have been shelled with more consideration.", "A copy of this goes to The Times."]
+  :colonel  | :leaving => ["The machine has been taken outside and dealt with."]
+  :agnes    | :puzzled => ["We are treating it as a trial.", "We have lit a small candle.", "It is a mystery, and not one of ours."]
+  :agnes    | :furious => ["Sister Ruth broke nine years of silence over it.", "We now pray for you by name."]
+  :agnes    | :leaving => ["We forgive you. We also cancel."]
+  :thierry  | :puzzled => ["Is this the local humor?", "In Lyon this would be illegal.", "I shrug, but I suffer."]
+  :thierry  | :furious => ["Even the butter is ashamed.", "I have wept into the brioche, and it is now too salty."]
+  :thierry  | :leaving => ["It is finished between us. Keep the mouse mat."]
+  :moonbeam | :puzzled => ["Is the computer a Gemini?", "I have put a crystal on the modem.", "The sourdough senses it too."]
+  :moonbeam | :furious => ["I have had to meditate TWICE.", "Your aura is the color of a dial tone."]
+  :moonbeam | :leaving => ["I release you, with love, into the compost."]
+  :okafor   | :puzzled => ["A graph is attached.", "The control bakery is unaffected.", "Further study is needed, by you."]
+  :okafor   | :furious => ["My anger is now statistically significant.", "See my earlier letters, which I have had bound."]
+  :okafor   | :leaving => ["The trial has been halted on ethical grounds."]
+  :sal      | :puzzled => ["I'm sure it's a misunderstanding.", "My accountant is a nervous man.", "I mention it as a friend."]
+  :sal      | :furious => ["Nice little studio. Above a laundry, isn't it?", "My cousins would like to meet the programmer."]
+  :sal      | :leaving => ["We never did business. Enjoy the enclosed fish."]
+  :timmy    | :puzzled => ["Grandma made me write.", "Have you tried writing tests?", "I drew you a picture of it."]
+  :timmy    | :furious => ["I am doing you for show and tell.", "Grandma taught me a new word for you."]
+  :timmy    | :leaving => ["I wrote my own over the weekend. Bye."]
+  :voss     | :puzzled => ["Kindly remedy this.", "All rights are reserved.", "This letter took six billable minutes."]
+  :voss     | :furious => ["Preserve all documents.", "Govern yourselves accordingly."]
+  :voss     | :leaving => ["The contract is void. The enclosed eclair is Exhibit A."]
+}
+
+table praise(baker: Baker) -> Str {
+  :pym      => "Aren't you clever? A bun is enclosed."
+  :gus      => "YOU RULE."
+  :colonel  => "Adequate. Carry on."
+  :agnes    => "We have reported it to the bishop as a miracle."
+  :thierry  => "I am almost not unhappy."
+  :moonbeam => "I knew that the crystal would work."
+  :okafor   => "The result has been replicated."
+  :sal      => "I owe you a favor. Anyone you like."
+  :timmy    => "I could have fixed it faster."
+  :voss     => "Thank you, without prejudice."
+}
+
+// `at` is a position in the market's letters.
+pub fn complaint(market: Market, at: Int) -> Text {
+  letter = market.letters[at]
+  earlier = market.letters[..at]
+  is_new = not earlier.any(other => other.symptom.fault == letter.symptom.fault)
+  number = market.complaint_number(letter.symptom.fault) else panic("this letter is one")
+  label = "{if is_new { "NEW complaint" } else { "Complaint" }} {number}"
+  ending = if letter.mood == :leaving { ", who CANCELS" } else { "" }
+  sheet(
+    "{label}, from {letter.from.title} (running {version_name(letter.version)}){ending}",
+    body(letter, earlier),
+  )
+}
+
+fn body(letter: Letter, earlier: [Letter]) -> Text {
+  own = earlier.filter(other => other.from == letter.from)
+  lines = remarks(letter.from, letter.mood)
+  remark = lines[own.count(other => other.mood == letter.mood) % lines.size]
+  symptom = letter.symptom
+  is_repeat = own.any(other => other.symptom.fault == symptom.fault)
+  trouble =
+    "my {symptom.seen_in().output} {symptom.fault.effect}{if is_repeat { ", AGAIN" } else { "" }}"
+  "{greeting(letter.from)} {trouble}. {remark}"
+}
+
+pub fn thanks(market: Market, baker: Baker, fault: Fault) -> Text {
+  number = market.complaint_number(fault) else panic("only someone who complained gives thanks")
+  sheet("A postcard from {baker.title}, about complaint {number}", "It's stopped! {praise(baker)}")
+}
+
+fn sheet(title: Str, text: Str) -> Text { "\n  .-- {title}\n" + paragraph(text, "  | ", "  | ") }
