@@ -16,7 +16,7 @@ pub fn welcome(game: Game) -> Text {
     program that will run every bakery in the land. You wrote that third yourself, in a weekend,
     and it's probably fine. Three programmers will write the rest:
     """))
-  for who in Programmer.all { page.add(bullet("{who.title} {who.manner}.")) }
+  for who in Programmer.all { page.add(bullet("{who.title} {team.manner(who)}.")) }
   page + "\n" + help()
 }
 

@@ -1,6 +1,8 @@
 // The studio's own copy of the code, and the work that's done on it. No customer ever runs this.
+part investigation
+
 import random { Rng }
-import ./builds { Build }
+import ./builds { Build, Symptom }
 import ./dice
 import ./faults { Fault }
 import ./product { Part, Web }
@@ -21,6 +23,10 @@ const collateral_chance = 30
 pub const max_test_layers = 3
 const guard_chance_per_layer = 30
 
+// The chance that tests catch a timing fault once it has vanished, and the tester knows to stress
+// the part.
+const stress_chance = 75
+
 // The chance that a cleanup happens to remove each fault in the part.
 const cleanup_chance = 25
 
@@ -31,15 +37,16 @@ pub data Stamp { week: Int, who: Programmer }
 
 pub type Origin = prototype | building(Stamp, Part) | cleaning(Stamp) | fixing(Stamp, Fault)
 
-pub type Method = tests | cleanup
+pub type Method = tests | cleanup | complaint
 pub data Fix { stamp: Stamp, method: Method }
 
 // A fault that has been planted in this game.
-pub data Bug { fault: Fault, origin: Origin, fix: Fix? = none }
+pub data Bug { fault: Fault, origin: Origin, fix: Fix? = none, inquiry: Inquiry = Inquiry {} }
 
 pub type Workshop {
   pub readonly web: Web,
   pub readonly bugs: List<Bug>,
+  pub readonly logged: List<Part> = [],
   conditions: List<Condition>,
   rng: Rng,
 }
@@ -56,6 +63,10 @@ pub fn Workshop.new(web: Web, seed: u32) -> Workshop {
 }
 
 pub fn Workshop.condition(self, part: Part) -> Condition { @conditions[Int(part)] }
+
+pub fn Workshop.bug(self, fault: Fault) -> edit Bug {
+  @bugs.first_where(bug => bug.fault == fault) else panic("only a planted fault is looked up")
+}
 
 pub fn Workshop.is_finished(self, part: Part) -> Bool { @condition(part).progress >= part.effort }
 
@@ -89,7 +100,7 @@ pub fn Workshop.snapshot(self) -> Build {
 
   parts = Part.all.filter(part => @is_finished(part))
   faults = @bugs.filter(bug => bug.fix is none and parts.has(bug.fault.part)).map(bug => bug.fault)
-  Build { parts, faults, logged: [] }
+  Build { parts, faults, logged: @logged.filter(part => parts.has(part)) }
 }
 
 // Spends a week on a part's features.
@@ -113,7 +124,9 @@ pub fn Workshop.build(edit self, stamp: Stamp, part: Part) {
 pub fn Workshop.write_tests(edit self, stamp: Stamp, part: Part) -> List<Fault> {
   var caught = List<Fault>()
   for fault in @faults_in(part) {
-    if dice.happens(edit @rng, fault.kind.test_chance + stamp.who.test_bonus) { caught.push(fault) }
+    if builds.is_masked(Symptom { fault, trail: [part] }, @logged) { continue }
+    chance = if @bug(fault).inquiry.has_vanished { stress_chance } else { fault.kind.test_chance }
+    if dice.happens(edit @rng, chance + stamp.who.test_bonus) { caught.push(fault) }
   }
 
   edit condition = @conditions[Int(part)]
@@ -122,7 +135,7 @@ pub fn Workshop.write_tests(edit self, stamp: Stamp, part: Part) -> List<Fault> 
   caught
 }
 
-// Spends a week on a part's mess, and returns the faults that went with it.
+// Spends a week on a part's mess and logging, and returns the faults that went with them.
 pub fn Workshop.clean_up(edit self, stamp: Stamp, part: Part) -> List<Fault> {
   var removed = List<Fault>()
   for fault in @faults_in(part) {
@@ -132,6 +145,7 @@ pub fn Workshop.clean_up(edit self, stamp: Stamp, part: Part) -> List<Fault> {
   for fault in removed { @fix(fault, Fix { stamp, method: :cleanup }) }
   @risk_slip(part, stamp.who.slip_chance / 2, :cleaning(stamp))
   @conditions[Int(part)].mess = 0
+  @logged.retain(other => other != part)
   removed
 }
 
@@ -141,8 +155,7 @@ fn Workshop.faults_in(self, part: Part) -> List<Fault> {
 
 // A fix is a change like any other, so it may plant a new fault.
 fn Workshop.fix(edit self, fault: Fault, fix: Fix) {
-  at = @bugs.find_where(bug => bug.fault == fault) else panic("only a planted fault is fixed")
-  @bugs[at].fix = fix
+  @bug(fault).fix = fix
   @risk_slip(fault.part, fix.stamp.who.slip_chance / 2, :fixing(fix.stamp, fault))
 }
 
