@@ -1,14 +1,14 @@
 // Reads a line that the player typed.
-import ./planning { Job }
+import ./planning { Job, Lead }
 import ./product { Part }
 import ./team { Programmer }
 
 pub type Command = assign(List<Programmer>, Job) | plain(Verb)
 
 // The commands that are a single word.
-pub type Verb = next | ship | status | map | customers | releases | help | quit
+pub type Verb = next | ship | status | map | inbox | customers | releases | help | quit
 
-pub type Mistake = unknown_command | unknown_job | unknown_part | extra_words
+pub type Mistake = unknown_command | unknown_job | unknown_part | not_a_number | extra_words
 
 // Capitals and extra spaces are ignored, and any word may be cut short while it's unambiguous.
 pub fn parse(line: Str) -> Command {
@@ -34,7 +34,7 @@ fn first_words() -> List<Text> {
   Verb.all.map(verb => "{verb.name}") + Programmer.all.map(who => "{who.name}") + ["all"]
 }
 
-type JobName = features | tests | cleanup
+type JobName = features | tests | cleanup | complaints
 
 fn parse_job(words: [Str]) -> Job {
   first = words.first() else fail Mistake.unknown_job
@@ -43,7 +43,16 @@ fn parse_job(words: [Str]) -> Job {
     :features => :features(parse_part(words[1..]))
     :tests => :tests(parse_part(words[1..]))
     :cleanup => :cleanup(parse_part(words[1..]))
+    :complaints => :complaints(parse_lead(words[1..]))
   }
+}
+
+// Reads "3", "3 clock" or "3 in clock", or nothing.
+fn parse_lead(words: [Str]) -> Lead? {
+  first = words.first() else return none
+  number = first.to_int() else fail Mistake.not_a_number
+  if words is [_, "in"] { fail Mistake.unknown_part }
+  Lead { number, hunch: parse_part(if words is [_, "in", ..] { words[2..] } else { words[1..] }) }
 }
 
 // Reads a part's name, which may be left out.

@@ -21,3 +21,14 @@ test "a word that's unknown, ambiguous or left over is refused" {
   expect parse(each("mina features o", "mina features 1")) fails :unknown_part
   expect parse(each("next 5", "mina features money now")) fails :extra_words
 }
+
+test "a complaint may have a number, and then a hunch" {
+  expect parse("otto complaints") == :assign([:otto], :complaints(none))
+  expect parse("otto complaint 3") == :assign([:otto], :complaints(Lead { number: 3 }))
+  expect parse(each("otto complaint 3 in clock", "o co 3 clock"))
+    == :assign([:otto], :complaints(Lead { number: 3, hunch: :clock }))
+  expect parse(
+    each("otto complaint clock", "otto complaint 99999999999999999999")
+  ) fails :not_a_number
+  expect parse("otto complaint 3 in") fails :unknown_part
+}

@@ -3,6 +3,7 @@ import ./faults { Fault }
 import ./market { News }
 import ./product { Part }
 import ./team { Programmer }
+import ./workshop { Look }
 
 pub type Event = worked(Programmer, Work) | heard(News)
 
@@ -12,6 +13,7 @@ pub type Work =
   | finished(Part)
   | tested(Part, caught: List<Fault>)
   | cleaned(Part, removed: List<Fault>)
+  | investigated(Fault, List<Look>)
   | not_needed  // A colleague got there first.
   | idled
 

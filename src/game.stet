@@ -1,7 +1,8 @@
 // The studio as a whole: its cash, its programmers' jobs, and the passing weeks.
+import ./complaints { Complaint }
 import ./events { Entry, Event, Work }
 import ./market { Market, Release }
-import ./planning { Duty, Job, Task }
+import ./planning { Duty, Job, Lead }
 import ./product { Part, Web }
 import ./team { Programmer }
 import ./workshop { Stamp, Workshop }
@@ -27,6 +28,8 @@ pub type Refusal =
   | already_finished(Part)
   | blocked(Part, List<Part>)
   | not_started(Part)
+  | no_such_complaint
+  | already_fixed(number: Int)
   | no_cash_for_payroll
   | no_cash_for_postage
   | already_shipped
@@ -46,7 +49,9 @@ pub fn Game.new(seed: u32) -> Game {
   }
 }
 
-pub fn Game.plan(self) -> List<Duty> { planning.plan(@jobs, @workshop) }
+pub fn Game.complaints(self) -> List<Complaint> { complaints.all(@market, @workshop) }
+
+pub fn Game.plan(self) -> List<Duty> { planning.plan(@jobs, @workshop, @complaints()) }
 
 pub fn Game.can_pay_wages(self) -> Bool { @cash >= payroll }
 
@@ -64,8 +69,17 @@ fn Game.objection(self, job: Job) -> Refusal? {
       :blocked(part, @workshop.blockers(part))
     :tests(some(part)) | :cleanup(some(part)) if not @workshop.is_started(part) =>
       :not_started(part)
-    :features(_) | :tests(_) | :cleanup(_) => none
+    :complaints(some(lead)) => @objection_to(lead)
+    :features(_) | :tests(_) | :cleanup(_) | :complaints(none) => none
   }
+}
+
+fn Game.objection_to(self, lead: Lead) -> Refusal? {
+  inbox = @complaints()
+  if not 1 <= lead.number <= inbox.size { return :no_such_complaint }
+  if inbox[lead.number - 1].status is not :open | :vanished { return :already_fixed(lead.number) }
+  if lead.hunch is some(part) and not @workshop.is_started(part) { return :not_started(part) }
+  none
 }
 
 // Posts a disk to every customer. Nobody has it yet when this returns.
@@ -86,13 +100,18 @@ pub fn Game.next_week(edit self) {
   }
 
   if not @can_pay_wages() { fail Refusal.no_cash_for_payroll }
+  duties = @plan()
   @cash -= payroll
   @week += 1
 
-  for duty in @plan() {
+  for duty in duties {
     work = @carry_out(duty)
     @record(:worked(duty.who, work))
-    @jobs[duty.who] = planning.next_job(@jobs[duty.who], duty.task)
+  }
+
+  inbox = @complaints()
+  for duty in duties {
+    @jobs[duty.who] = planning.next_job(@jobs[duty.who], duty.task, inbox)
   }
 
   for news in @market.pass_week(@week) { @record(:heard(news)) }
@@ -110,6 +129,11 @@ fn Game.carry_out(edit self, duty: Duty) -> Work {
     }
     :test(part) => :tested(part, @workshop.write_tests(stamp, part))
     :clean(part) => :cleaned(part, @workshop.clean_up(stamp, part))
+    :investigate(lead) => {
+      symptom = @complaints()[lead.number - 1].letters[0].symptom
+      if @workshop.bug(symptom.fault).fix is not none { return :not_needed }
+      :investigated(symptom.fault, @workshop.investigate(stamp, symptom, lead.hunch))
+    }
     :idle => :idled
   }
 }

@@ -1,3 +1,5 @@
+import ./planning { Task }
+
 fn Game.tasks(self) -> List<Task> { @plan().map(duty => duty.task) }
 
 fn Game.skip(edit self, weeks: Int) {
@@ -78,4 +80,50 @@ test "postage can't be paid from an empty account" {
   var game = Game.new(1)
   game.skip(26)
   expect game.ship() fails :no_cash_for_postage
+}
+
+// Returns a game whose first complaint has this kind of fault behind it.
+fn with_complaint(is_timing: Bool) -> Game {
+  for seed in 0..100 {
+    var game = Game.new(u32(seed))
+    game.ship()
+    game.skip(4)
+    if game.complaints().first() is some(first) and (first.fault.kind == :timing) == is_timing {
+      return game
+    }
+  }
+
+  panic("no game has such a complaint")
+}
+
+test "a complaint is followed until it's fixed, and closed once its writers have the fix" {
+  var game = with_complaint(false)
+  game.assign([:priya], :complaints(Lead { number: 1 }))
+  while game.complaints()[0].status == :open {
+    expect game.tasks()[2] == :investigate(Lead { number: 1 })
+    game.next_week()
+  }
+
+  expect game.complaints()[0].status == :unshipped
+  expect game.assign([:priya], :complaints(Lead { number: 1 })) fails :already_fixed(1)
+  game.ship()
+  expect game.complaints()[0].status is :uninstalled(_)
+  game.skip(15)
+  expect game.complaints()[0].status == :closed
+}
+
+test "nobody returns to a vanished complaint unless they're told to" {
+  var game = with_complaint(true)
+  game.assign([:priya], :complaints(Lead { number: 1 }))
+  game.next_week()
+  expect game.complaints()[0].status == :vanished
+  expect game.tasks()[2] != :investigate(Lead { number: 1 })
+  game.assign([:priya], :complaints(Lead { number: 1 }))
+  expect game.tasks()[2] == :investigate(Lead { number: 1 })
+}
+
+test "a complaint that doesn't exist can't be assigned" {
+  var game = with_complaint(false)
+  number = each(Int.min_value(), 0, game.complaints().size + 1)
+  expect game.assign([:priya], :complaints(Lead { number })) fails :no_such_complaint
 }

@@ -88,6 +88,14 @@ pub fn Market.complaints(self) -> List<Fault> {
 // The player knows a complaint by this number, which starts at 1.
 pub fn Market.complaint_number(self, fault: Fault) -> Int? { (try @complaints().find(fault)) + 1 }
 
+// Returns the subscribers who have complained of this fault, and whose version still has it.
+pub fn Market.sufferers(self, fault: Fault) -> List<Baker> {
+  @subscribers().filter(baker => {
+    @last_letter(baker, fault) is not none
+      and @releases[@customers[baker].version].build.faults.has(fault)
+  })
+}
+
 // The week's complaints are added to `letters`, and the rest of its news is returned.
 pub fn Market.pass_week(edit self, week: Int) -> List<News> {
   claim @releases == old @releases

@@ -7,6 +7,7 @@ import ./market { News }
 import ./product
 import ./prose { bullet, heading }
 import ./release_notes { version_name }
+import ./workshop { Look }
 
 const pastimes: List<Text> = [
   "set a new record at Minesweeper",
@@ -65,11 +66,36 @@ fn account(game: Game, work: Work, variety: Int) -> Text {
     }
     :finished(part) => "finished {part.name}! Crumb can now do {part.output}."
     :tested(part, []) => "wrote tests for {part.name}. They all pass, for what that's worth."
-    :tested(part, caught) => "wrote tests for {part.name}, and some failed.{fixes(caught)}"
-    :cleaned(part, removed) => "cleaned up {part.name}.{fixes(removed)}"
+    :tested(part, caught) => "wrote tests for {part.name}, and some failed.{fixes(game, caught)}"
+    :cleaned(part, removed) => "cleaned up {part.name}.{fixes(game, removed)}"
+    :investigated(fault, looks) => {
+      number = game.market.complaint_number(fault) else panic("only a complaint is investigated")
+      "took up complaint {number}. {looks.map(look => finding(look, fault)).join(" ")}"
+    }
     :not_needed => "found the job already done, and took some of the credit."
     :idled => "had nothing to do, and {pastimes[variety % pastimes.size]}."
   }
 }
 
-fn fixes(faults: [Fault]) -> Text { faults.map(fault => " FIXED: {fault.cause}.").join("") }
+fn finding(look: Look, fault: Fault) -> Text {
+  part = look.part.name
+  match look.clue {
+    :innocent => "The logs show that {part} is innocent."
+    :comes_from(lower) => "The logs in {part} point to {lower.name}."
+    :got_lost => "The mess in {part} made the logs unreadable."
+    :vanished => "With logging in {part}, it VANISHED. It works perfectly while anyone watches."
+    :solved => "There it was, in {part}! FIXED: {fault.cause}."
+  }
+}
+
+fn fixes(game: Game, faults: [Fault]) -> Text {
+  var text = ""
+  for fault in faults {
+    text.add(" FIXED: {fault.cause}.")
+    if game.market.complaint_number(fault) is some(number) {
+      text.add(" That explains complaint {number}.")
+    }
+  }
+
+  text
+}

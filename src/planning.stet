@@ -1,21 +1,25 @@
 // Turns each programmer's standing job into a task for the coming week. It goes only by what the
 // player can see, and never by a hidden fault.
+import ./complaints { Complaint }
 import ./product { Part }
 import ./team { Programmer }
 import ./workshop { Workshop }
 
 // A job may name a target. Without one, or once that's done, the programmer chooses.
-pub type Job = features(Part?) | tests(Part?) | cleanup(Part?)
+pub type Job = features(Part?) | tests(Part?) | cleanup(Part?) | complaints(Lead?)
 
-pub type Task = build(Part) | test(Part) | clean(Part) | idle
+// A complaint's number, and the part in which the player wants the first look.
+pub data Lead { number: Int, hunch: Part? = none }
+
+pub type Task = build(Part) | test(Part) | clean(Part) | investigate(Lead) | idle
 
 pub data Duty { who: Programmer, task: Task }
 
 // Returns a duty for each programmer. Those who choose for themselves keep out of the others' way.
-pub fn plan(jobs: Map<Programmer, Job>, workshop: Workshop) -> List<Duty> {
+pub fn plan(jobs: Map<Programmer, Job>, workshop: Workshop, inbox: [Complaint]) -> List<Duty> {
   var taken = jobs.values().filter_map(job => named_task(job, workshop)), duties = List<Duty>()
   for who, job in jobs {
-    task = named_task(job, workshop) else chosen_task(job, workshop, taken)
+    task = named_task(job, workshop) else chosen_task(job, workshop, inbox, taken)
     taken.push(task)
     duties.push(Duty { who, task })
   }
@@ -23,12 +27,16 @@ pub fn plan(jobs: Map<Programmer, Job>, workshop: Workshop) -> List<Duty> {
   duties
 }
 
-// Returns the job that follows a week on this task. Whoever starts to build a part stays with it.
-pub fn next_job(job: Job, task: Task) -> Job {
+// Returns the job that follows a week on this task. Whoever starts to build a part, or to follow a
+// complaint, stays with it.
+pub fn next_job(job: Job, task: Task, inbox: [Complaint]) -> Job {
   match task {
     :build(part) => :features(part)
     :test(_) => :tests(none)
     :clean(_) => :cleanup(none)
+    :investigate(lead) if inbox[lead.number - 1].status == :open =>
+      :complaints(Lead { number: lead.number })
+    :investigate(_) => :complaints(none)
     :idle => job
   }
 }
@@ -38,33 +46,41 @@ fn named_task(job: Job, workshop: Workshop) -> Task? {
     :features(some(part)) if workshop.can_build(part) => :build(part)
     :tests(some(part)) => :test(part)
     :cleanup(some(part)) => :clean(part)
-    :features(_) | :tests(none) | :cleanup(none) => none
+    :complaints(some(lead)) => :investigate(lead)
+    :features(_) | :tests(none) | :cleanup(none) | :complaints(none) => none
   }
 }
 
-fn chosen_task(job: Job, workshop: Workshop, taken: [Task]) -> Task {
-  match job {
-    :features(_) => {
-      // Several may share a part, but only if there's nothing else to build.
-      part = Part.all
-          .filter(part => workshop.can_build(part))
-          .min_by(part => taken.count(task => task == :build(part)))
-        else return :idle
-      :build(part)
-    }
-    :tests(_) => {
-      part = Part.all
-          .filter(part => workshop.is_finished(part) and not taken.has(:test(part)))
-          .min_by(part => workshop.condition(part).test_layers)
-        else return :idle
-      :test(part)
-    }
-    :cleanup(_) => {
-      part = Part.all
-          .filter(part => workshop.condition(part).mess > 0 and not taken.has(:clean(part)))
-          .max_by(part => workshop.condition(part).mess)
-        else return :idle
-      :clean(part)
-    }
+fn chosen_task(job: Job, workshop: Workshop, inbox: [Complaint], taken: [Task]) -> Task {
+  choice = match job {
+    :features(_) => least_crowded_build(workshop, taken)
+    :tests(_) => least_tested(workshop, taken)
+    :cleanup(_) => most_cluttered(workshop, taken)
+    :complaints(_) => loudest_complaint(inbox, taken)
   }
+
+  choice else :idle
+}
+
+// Several may share a part, but only if there's nothing else to build.
+fn least_crowded_build(workshop: Workshop, taken: [Task]) -> Task? {
+  parts = Part.all.filter(part => workshop.can_build(part))
+  :build(try parts.min_by(part => taken.count(task => task == :build(part))))
+}
+
+fn least_tested(workshop: Workshop, taken: [Task]) -> Task? {
+  parts = Part.all.filter(part => workshop.is_finished(part) and not taken.has(:test(part)))
+  :test(try parts.min_by(part => workshop.condition(part).test_layers))
+}
+
+fn most_cluttered(workshop: Workshop, taken: [Task]) -> Task? {
+  parts = Part.all.filter(part => workshop.clutter(part) > 0 and not taken.has(:clean(part)))
+  :clean(try parts.max_by(part => workshop.clutter(part)))
+}
+
+fn loudest_complaint(inbox: [Complaint], taken: [Task]) -> Task? {
+  busy = taken.filter_map(task => if task is :investigate(lead) { lead.number } else { none })
+  waiting = inbox.filter(complaint => complaint.status == :open and not busy.has(complaint.number))
+  loudest = try waiting.max_by(complaint => complaint.letters.size)
+  :investigate(Lead { number: loudest.number })
 }

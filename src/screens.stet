@@ -26,10 +26,12 @@ pub fn help() -> Text {
     and choose their own targets when you don't. Words can be cut short, as in "n".
       WHO features [PART]       build a part; this is where bugs come from
       WHO tests [PART]          catch that part's bugs, and keep new ones out
-      WHO cleanup [PART]        clear the mess that breeds bugs and slows work
+      WHO cleanup [PART]        clear out its mess and its logging
+      WHO complaints [N]        follow a complaint to its cause, adding logging
+      WHO complaint N in PART   look where you think that the cause is
       next                      work until next Friday, for {dollars(payroll)} in wages
       ship                      post a release, for {dollars(postage)}; customers pay {dollars(market.fee)} a week
-      map, status, customers, releases      look at things
+      map, inbox, customers, releases, status      look at things
       help, quit
 
     """
@@ -40,7 +42,8 @@ pub fn status(game: Game) -> Text {
   weeks_left = (game.cash / payroll).with_noun("week", "weeks")
   customers = game.market.subscribers().size.with_noun("customer", "customers")
   var page = "\n{dollars(game.cash)} ({weeks_left} of wages) | {finished} of {Part.all.size} parts"
-  page.add(" | {customers}\n")
+  unsolved = game.complaints().count(complaint => complaint.status is :open | :vanished)
+  page.add(" | {customers} | {unsolved} unsolved\n")
   page + plan(game)
 }
 
@@ -56,12 +59,15 @@ fn intention(task: Task) -> Text {
     :build(part) => "builds {part.name}"
     :test(part) => "tests {part.name}"
     :clean(part) => "cleans up {part.name}"
+    :investigate(lead) => {
+      "chases complaint {lead.number}{if lead.hunch is some(part) { " in {part.name}" } else { "" }}"
+    }
     :idle => "has NOTHING TO DO"
   }
 }
 
 pub fn map(workshop: Workshop) -> Text {
-  var rows: List<List<Text>> = [["PART", "BUILT", "CODE", "TESTS", "RELIES ON"]]
+  var rows: List<List<Text>> = [["PART", "BUILT", "CODE", "TESTS", "LOGGING", "RELIES ON"]]
   for part in Part.all {
     condition = workshop.condition(part)
     rows.push([
@@ -69,6 +75,7 @@ pub fn map(workshop: Workshop) -> Text {
       progress(workshop, part),
       if workshop.is_started(part) { tidiness(condition.mess) } else { "" },
       "+".repeat(condition.test_layers),
+      if workshop.logged.has(part) { "on" } else { "" },
       product.names(workshop.web.needs(part)),
     ])
   }
@@ -108,6 +115,8 @@ pub fn refusal(reason: Refusal) -> Text {
     :already_finished(part) => "The {part.name} part is finished already."
     :blocked(part, blockers) => "Work on {part.name} has to wait for {product.names(blockers)}."
     :not_started(part) => "There's no code in {part.name} yet."
+    :no_such_complaint => `There's no such complaint. Type "inbox" to see them.`
+    :already_fixed(number) => "The fault behind complaint {number} has been fixed already."
     :no_cash_for_payroll => "You can't pay for another week."
     :no_cash_for_postage => "You can't afford the stamps."
     :already_shipped => "You've shipped once this Friday, and the post office has closed."

@@ -1,6 +1,7 @@
 // The conversation with the player: a line comes in, and whole lines go out.
 import ./commands { Command, Mistake }
 import ./game { Game }
+import ./inbox
 import ./news
 import ./product { Part }
 import ./prose
@@ -37,6 +38,7 @@ fn Session.obey(edit self, command: Command) -> Text {
     }
     :plain(:status) => screens.status(@game)
     :plain(:map) => screens.map(@game.workshop)
+    :plain(:inbox) => inbox.page(@game)
     :plain(:customers) => screens.customers(@game.market)
     :plain(:releases) => release_notes.history(@game.market.releases)
     :plain(:help) => screens.help()
@@ -52,8 +54,9 @@ pub fn Session.quit(edit self) -> Text {
 fn advice(mistake: Mistake) -> Text {
   prose.paragraph(match mistake {
     :unknown_command => `That isn't a command. Type "help" to see them.`
-    :unknown_job => "Which job? There's features, tests and cleanup."
+    :unknown_job => "Which job? There's features, tests, cleanup and complaints."
     :unknown_part => "Which part? There's {product.names(Part.all)}."
+    :not_a_number => `Name a complaint by its number, as in "priya complaint 2".`
     :extra_words => `That command has too many words. Type "help" to see how it goes.`
   })
 }

@@ -15,6 +15,7 @@ const prototype_mess = 4
 // A part with this much mess slows down the building of those that rely on it.
 pub const tangled_mess = 6
 const slip_chance_per_mess = 2
+const logging_clutter = 3
 
 // The percentage of slips that land in a part below the one that's being built.
 const collateral_chance = 30
@@ -88,6 +89,11 @@ pub fn Workshop.can_build(self, part: Part) -> Bool {
 // Returns the parts whose mess slows down work on this one.
 pub fn Workshop.tangles_under(self, part: Part) -> List<Part> {
   @web.needs(part).filter(used => @condition(used).mess >= tangled_mess)
+}
+
+// Returns how much a cleanup would take out of the part.
+pub fn Workshop.clutter(self, part: Part) -> Int {
+  @condition(part).mess + if @logged.has(part) { logging_clutter } else { 0 }
 }
 
 // Returns what a release would hold: the finished parts, with the faults that they have today.

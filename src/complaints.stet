@@ -1,0 +1,53 @@
+// The complaints desk: what the letters and the programmers' notes say about each complaint.
+import ./bakers { Baker }
+import ./faults { Fault }
+import ./market { Letter, Market }
+import ./product { Part }
+import ./workshop { Workshop }
+
+pub type Status =
+  | open
+  | vanished
+  | unshipped                 // It's fixed, but not in any release.
+  | uninstalled(List<Baker>)  // The fix is posted, but these writers still run the fault.
+  | closed
+
+pub data Complaint { number: Int, fault: Fault, letters: List<Letter>, status: Status }
+
+pub fn all(market: Market, workshop: Workshop) -> List<Complaint> {
+  var complaints = List<Complaint>()
+  for at, fault in market.complaints() {
+    letters = market.letters.filter(letter => letter.symptom.fault == fault)
+    complaints.push(Complaint {
+      number: at + 1,
+      fault,
+      letters,
+      status: status(market, workshop, fault),
+    })
+  }
+
+  complaints
+}
+
+fn status(market: Market, workshop: Workshop, fault: Fault) -> Status {
+  bug = workshop.bug(fault)
+  fix = bug.fix else return if bug.inquiry.has_vanished { :vanished } else { :open }
+  if market.releases.all(release => release.week < fix.stamp.week) { return :unshipped }
+  sufferers = market.sufferers(fault)
+  if sufferers.is_empty() { :closed } else { :uninstalled(sufferers) }
+}
+
+// Returns the parts where the letters say that it was seen.
+pub fn Complaint.sightings(self) -> List<Part> {
+  Part.all.filter(part => @letters.any(letter => letter.symptom.seen_in() == part))
+}
+
+// Returns the parts that could hold the fault, going by the map, the letters and the notes.
+pub fn Complaint.suspects(self, workshop: Workshop) -> List<Part> {
+  inquiry = workshop.bug(@fault).inquiry
+  var above = @sightings()
+  if inquiry.traced_to is some(lead) { above.push(lead) }
+  Part.all.filter(suspect => {
+    not inquiry.cleared.has(suspect) and above.all(part => workshop.web.rests_on(part, suspect))
+  })
+}
