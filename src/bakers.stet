@@ -1,4 +1,5 @@
 // The people who might buy Crumb.
+import ./prose
 
 // `install_chance` is the percentage of weeks in which a baker gets round to a waiting disk.
 pub table Habit | install_chance: Int | description: Str {
@@ -17,6 +18,8 @@ pub table Baker | title: Str        | shop: Str             | habit: Habit | pat
   moonbeam      | "Moonbeam"        | "The Conscious Crust" | :stubborn    | 12
   okafor        | "Dr. Okafor"      | "Proof Positive"      | :eager       | 10
   sal           | "Big Sal"         | "Legitimate Cannoli"  | :busy        | 10
-  timmy         | "Timmy, age 9"    | "Grandma's Pies"      | :eager       | 10
+  timmy         | "Little Timmy"    | "Grandma's Pies"      | :eager       | 10
   voss          | "Ms. Voss"        | "Torte & Voss"        | :stubborn    | 8
 }
+
+pub fn titles(bakers: [Baker]) -> Text { prose.listing(bakers.map(baker => "{baker.title}")) }

@@ -1,4 +1,5 @@
 // What the player gets to hear about. Planting a fault isn't an event, so that it stays a secret.
+import ./bakers { Baker }
 import ./faults { Fault }
 import ./market { News }
 import ./product { Part }
@@ -14,6 +15,7 @@ pub type Work =
   | tested(Part, caught: List<Fault>)
   | cleaned(Part, removed: List<Fault>)
   | investigated(Fault, List<Look>)
+  | visited(List<Baker>)
   | not_needed  // A colleague got there first.
   | idled
 

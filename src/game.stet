@@ -29,7 +29,8 @@ pub type Refusal =
   | blocked(Part, List<Part>)
   | not_started(Part)
   | no_such_complaint
-  | already_fixed(number: Int)
+  | fix_not_shipped
+  | complaint_closed
   | no_cash_for_payroll
   | no_cash_for_postage
   | already_shipped
@@ -77,7 +78,9 @@ fn Game.objection(self, job: Job) -> Refusal? {
 fn Game.objection_to(self, lead: Lead) -> Refusal? {
   inbox = @complaints()
   if not 1 <= lead.number <= inbox.size { return :no_such_complaint }
-  if inbox[lead.number - 1].status is not :open | :vanished { return :already_fixed(lead.number) }
+  status = inbox[lead.number - 1].status
+  if status == :unshipped { return :fix_not_shipped }
+  if status == :closed { return :complaint_closed }
   if lead.hunch is some(part) and not @workshop.is_started(part) { return :not_started(part) }
   none
 }
@@ -133,6 +136,11 @@ fn Game.carry_out(edit self, duty: Duty) -> Work {
       symptom = @complaints()[lead.number - 1].letters[0].symptom
       if @workshop.bug(symptom.fault).fix is not none { return :not_needed }
       :investigated(symptom.fault, @workshop.investigate(stamp, symptom, lead.hunch))
+    }
+    :visit(number) => {
+      :uninstalled(bakers) = @complaints()[number - 1].status else return :not_needed
+      for news in @market.visit(bakers) { @record(:heard(news)) }
+      :visited(bakers)
     }
     :idle => :idled
   }

@@ -105,11 +105,17 @@ test "a complaint is followed until it's fixed, and closed once its writers have
   }
 
   expect game.complaints()[0].status == :unshipped
-  expect game.assign([:priya], :complaints(Lead { number: 1 })) fails :already_fixed(1)
+  expect game.assign([:priya], :complaints(Lead { number: 1 })) fails :fix_not_shipped
   game.ship()
-  expect game.complaints()[0].status is :uninstalled(_)
-  game.skip(15)
+  :uninstalled(bakers) = game.complaints()[0].status else panic("nobody has the disk yet")
+
+  // A house call saves waiting for them to install it.
+  game.assign([:priya], :complaints(Lead { number: 1 }))
+  game.next_week()
+  expect game.news().has(:worked(:priya, :visited(bakers)))
+  expect bakers.all(baker => game.market.customers[baker].version == 1)
   expect game.complaints()[0].status == :closed
+  expect game.assign([:priya], :complaints(Lead { number: 1 })) fails :complaint_closed
 }
 
 test "nobody returns to a vanished complaint unless they're told to" {

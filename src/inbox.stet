@@ -1,4 +1,5 @@
 // The page that lists the complaints that aren't closed.
+import ./bakers
 import ./complaints { Complaint }
 import ./game { Game }
 import ./product
@@ -19,7 +20,7 @@ fn entry(complaint: Complaint, workshop: Workshop) -> Text {
     + paragraph(outlook(complaint, workshop), "    ", "    ")
 }
 
-pub fn outlook(complaint: Complaint, workshop: Workshop) -> Text {
+fn outlook(complaint: Complaint, workshop: Workshop) -> Text {
   suspects = product.names(complaint.suspects(workshop), "or")
   match complaint.status {
     :open => "It's in {suspects}."
@@ -28,8 +29,9 @@ pub fn outlook(complaint: Complaint, workshop: Workshop) -> Text {
         + "Tests of the right part can corner it, if that has no logging."
     }
     :unshipped => "Fixed, but that helps nobody until you ship."
-    :uninstalled(bakers) => {
-      "The fix is posted, but not installed by {prose.listing(bakers.map(baker => "{baker.title}"))}."
+    :uninstalled(waiting) => {
+      "The fix is posted, but {bakers.titles(waiting)} can't be helped by a disk in a drawer. "
+        + "Assign it to someone for a house call."
     }
     :closed => "Closed."
   }

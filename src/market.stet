@@ -112,6 +112,13 @@ pub fn Market.pass_week(edit self, week: Int) -> List<News> {
   news
 }
 
+// A programmer installs the latest release for each of these subscribers.
+pub fn Market.visit(edit self, bakers: [Baker]) -> List<News> {
+  var news = List<News>()
+  for baker in bakers { @install_latest(baker, edit news) }
+  news
+}
+
 fn Market.install_latest(edit self, baker: Baker, edit news: List<News>) {
   latest = @releases.size - 1
   previous = @customers[baker].version

@@ -1,4 +1,5 @@
 // The report that's printed after each week.
+import ./bakers { Baker }
 import ./events { Work }
 import ./faults { Fault }
 import ./game { Game }
@@ -35,17 +36,17 @@ pub fn report(game: Game) -> Text {
 
 fn gossip(game: Game, heard: [News]) -> Text {
   latest = version_name(game.market.releases.size - 1)
-  var page = "", postcards = "", installers = List<Text>()
+  var page = "", postcards = "", installers = List<Baker>()
   for news in heard {
     match news {
       :joined(baker) => page.add(bullet("New customer: {baker.title} of {baker.shop}."))
-      :installed(baker) => installers.push(baker.title)
+      :installed(baker) => installers.push(baker)
       :thanked(baker, fault) => postcards.add(mail.thanks(game.market, baker, fault))
     }
   }
 
   if not installers.is_empty() {
-    page.add(bullet("{prose.listing(installers)} installed {latest}."))
+    page.add(bullet("{bakers.titles(installers)} installed {latest}."))
   }
 
   page + postcards
@@ -72,6 +73,7 @@ fn account(game: Game, work: Work, variety: Int) -> Text {
       number = game.market.complaint_number(fault) else panic("only a complaint is investigated")
       "took up complaint {number}. {looks.map(look => finding(look, fault)).join(" ")}"
     }
+    :visited(hosts) => "called on {bakers.titles(hosts)} with a disk, and came home floury."
     :not_needed => "found the job already done, and took some of the credit."
     :idled => "had nothing to do, and {pastimes[variety % pastimes.size]}."
   }

@@ -11,15 +11,22 @@ pub type Job = features(Part?) | tests(Part?) | cleanup(Part?) | complaints(Lead
 // A complaint's number, and the part in which the player wants the first look.
 pub data Lead { number: Int, hunch: Part? = none }
 
-pub type Task = build(Part) | test(Part) | clean(Part) | investigate(Lead) | idle
+pub type Task =
+  | build(Part)
+  | test(Part)
+  | clean(Part)
+  | investigate(Lead)
+  | visit(number: Int)
+  | idle
 
 pub data Duty { who: Programmer, task: Task }
 
 // Returns a duty for each programmer. Those who choose for themselves keep out of the others' way.
 pub fn plan(jobs: Map<Programmer, Job>, workshop: Workshop, inbox: [Complaint]) -> List<Duty> {
-  var taken = jobs.values().filter_map(job => named_task(job, workshop)), duties = List<Duty>()
+  var taken = jobs.values().filter_map(job => named_task(job, workshop, inbox))
+  var duties = List<Duty>()
   for who, job in jobs {
-    task = named_task(job, workshop) else chosen_task(job, workshop, inbox, taken)
+    task = named_task(job, workshop, inbox) else chosen_task(job, workshop, inbox, taken)
     taken.push(task)
     duties.push(Duty { who, task })
   }
@@ -36,16 +43,18 @@ pub fn next_job(job: Job, task: Task, inbox: [Complaint]) -> Job {
     :clean(_) => :cleanup(none)
     :investigate(lead) if inbox[lead.number - 1].status == :open =>
       :complaints(Lead { number: lead.number })
-    :investigate(_) => :complaints(none)
+    :investigate(_) | :visit(_) => :complaints(none)
     :idle => job
   }
 }
 
-fn named_task(job: Job, workshop: Workshop) -> Task? {
+fn named_task(job: Job, workshop: Workshop, inbox: [Complaint]) -> Task? {
   match job {
     :features(some(part)) if workshop.can_build(part) => :build(part)
     :tests(some(part)) => :test(part)
     :cleanup(some(part)) => :clean(part)
+    :complaints(some(lead)) if inbox[lead.number - 1].status is :uninstalled(_) =>
+      :visit(lead.number)
     :complaints(some(lead)) => :investigate(lead)
     :features(_) | :tests(none) | :cleanup(none) | :complaints(none) => none
   }
@@ -56,7 +65,7 @@ fn chosen_task(job: Job, workshop: Workshop, inbox: [Complaint], taken: [Task]) 
     :features(_) => least_crowded_build(workshop, taken)
     :tests(_) => least_tested(workshop, taken)
     :cleanup(_) => most_cluttered(workshop, taken)
-    :complaints(_) => loudest_complaint(inbox, taken)
+    :complaints(_) => loudest_complaint(inbox, taken) else house_call(inbox, taken)
   }
 
   choice else :idle
@@ -83,4 +92,12 @@ fn loudest_complaint(inbox: [Complaint], taken: [Task]) -> Task? {
   waiting = inbox.filter(complaint => complaint.status == :open and not busy.has(complaint.number))
   loudest = try waiting.max_by(complaint => complaint.letters.size)
   :investigate(Lead { number: loudest.number })
+}
+
+fn house_call(inbox: [Complaint], taken: [Task]) -> Task? {
+  complaint = try inbox.first_where(complaint => {
+    complaint.status is :uninstalled(_) and not taken.has(:visit(complaint.number))
+  })
+
+  :visit(complaint.number)
 }

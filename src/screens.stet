@@ -62,6 +62,7 @@ fn intention(task: Task) -> Text {
     :investigate(lead) => {
       "chases complaint {lead.number}{if lead.hunch is some(part) { " in {part.name}" } else { "" }}"
     }
+    :visit(number) => "makes a house call for complaint {number}"
     :idle => "has NOTHING TO DO"
   }
 }
@@ -116,7 +117,8 @@ pub fn refusal(reason: Refusal) -> Text {
     :blocked(part, blockers) => "Work on {part.name} has to wait for {product.names(blockers)}."
     :not_started(part) => "There's no code in {part.name} yet."
     :no_such_complaint => `There's no such complaint. Type "inbox" to see them.`
-    :already_fixed(number) => "The fault behind complaint {number} has been fixed already."
+    :fix_not_shipped => "That one is fixed, but there's nothing to give them until you ship."
+    :complaint_closed => "That complaint is closed."
     :no_cash_for_payroll => "You can't pay for another week."
     :no_cash_for_postage => "You can't afford the stamps."
     :already_shipped => "You've shipped once this Friday, and the post office has closed."
