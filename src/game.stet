@@ -1,4 +1,5 @@
 // The studio as a whole: its cash, its programmers' jobs, and the passing weeks.
+import ./builds { Build }
 import ./complaints { Complaint }
 import ./events { Entry, Event, Work }
 import ./market { Market, Release }
@@ -34,6 +35,7 @@ pub type Refusal =
   | no_cash_for_payroll
   | no_cash_for_postage
   | already_shipped
+  | unfinished
 
 pub fn Game.new(seed: u32) -> Game {
   claim result.week == 0 and result.cash == 26 * payroll
@@ -93,6 +95,14 @@ pub fn Game.ship(edit self) {
   if @cash < postage { fail Refusal.no_cash_for_postage }
   @cash -= postage
   @market.post(Release { week: @week, build: @workshop.snapshot() })
+}
+
+// Returns version 1.0. It has to be finished, unless there's no cash left to finish it with.
+pub fn Game.launch(self) -> Build {
+  claim if @cash < payroll { succeeds }
+
+  if @can_pay_wages() and not @workshop.is_complete() { fail Refusal.unfinished }
+  @workshop.snapshot()
 }
 
 pub fn Game.next_week(edit self) {

@@ -133,3 +133,17 @@ test "a complaint that doesn't exist can't be assigned" {
   number = each(Int.min_value(), 0, game.complaints().size + 1)
   expect game.assign([:priya], :complaints(Lead { number })) fails :no_such_complaint
 }
+
+test "1.0 can be launched once it's finished, or when the cash has run out" {
+  var game = Game.new(1)
+  expect game.launch() fails :unfinished
+  game.skip(20)
+  expect game.launch().parts == Part.all
+
+  var slow = Game.new(1)
+  slow.assign(Programmer.all, :tests(none))
+  slow.skip(25)
+  expect slow.launch() fails :unfinished
+  slow.skip(1)
+  expect slow.launch().parts.size == 4
+}

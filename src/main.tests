@@ -22,6 +22,16 @@ test "shipping the prototype brings customers, and then letters" with scenarios 
   })
 }
 
+test "the reviewer gets 1.0, or else the last release that was posted" with scenarios {
+  with_game(() => {
+    moves = "ship\n" + "next\n".repeat(20)
+    launched = run_command("--seed 1", input: moves + "launch\n").stdout
+    expect launched.contains("reviews Crumb 1.0") and launched.contains("8   x 5")
+    abandoned = run_command("--seed 1", input: moves + "quit\n").stdout
+    expect abandoned.contains("reviews Crumb 0.1") and not abandoned.contains("8   x 5")
+  })
+}
+
 test "the end of the input is like quitting, and nothing is read after that" with scenarios {
   with_game(() => {
     expect run_command("--seed 1", input: "next")

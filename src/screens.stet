@@ -31,6 +31,7 @@ pub fn help() -> Text {
       WHO complaint N in PART   look where you think that the cause is
       next                      work until next Friday, for {dollars(payroll)} in wages
       ship                      post a release, for {dollars(postage)}; customers pay {dollars(market.fee)} a week
+      launch                    send 1.0 to the reviewer, and end the game
       map, inbox, customers, releases, status      look at things
       help, quit
 
@@ -48,10 +49,18 @@ pub fn status(game: Game) -> Text {
 }
 
 pub fn plan(game: Game) -> Text {
-  if not game.can_pay_wages() { return "There's no cash for another week.\n" }
+  if not game.can_pay_wages() {
+    return "The cash is gone. It's the last Friday: type \"launch\".\n"
+  }
 
   duties = game.plan().map(duty => "{duty.who.title} {intention(duty.task)}")
-  paragraph("Next week: {duties.join("; ")}.", "", "  ")
+  reminder = if game.workshop.is_complete() {
+    "Crumb is built. Launch it when you dare.\n"
+  } else {
+    ""
+  }
+
+  paragraph("Next week: {duties.join("; ")}.", "", "  ") + reminder
 }
 
 fn intention(task: Task) -> Text {
@@ -119,7 +128,8 @@ pub fn refusal(reason: Refusal) -> Text {
     :no_such_complaint => `There's no such complaint. Type "inbox" to see them.`
     :fix_not_shipped => "That one is fixed, but there's nothing to give them until you ship."
     :complaint_closed => "That complaint is closed."
-    :no_cash_for_payroll => "You can't pay for another week."
+    :no_cash_for_payroll => `You can't pay for another week. Type "launch".`
+    :unfinished => `Crumb isn't finished. You can "ship" what there is, or "quit".`
     :no_cash_for_postage => "You can't afford the stamps."
     :already_shipped => "You've shipped once this Friday, and the post office has closed."
   })

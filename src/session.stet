@@ -7,6 +7,7 @@ import ./product { Part }
 import ./prose
 import ./release_notes
 import ./screens
+import ./verdict
 
 pub type Session { pub readonly game: Game, pub readonly is_over: Bool = false }
 
@@ -36,6 +37,11 @@ fn Session.obey(edit self, command: Command) -> Text {
       @game.ship()
       release_notes.latest(@game.market.releases) + screens.status(@game)
     }
+    :plain(:launch) => {
+      build = @game.launch()
+      @is_over = true
+      verdict.page(@game, build, "1.0")
+    }
     :plain(:status) => screens.status(@game)
     :plain(:map) => screens.map(@game.workshop)
     :plain(:inbox) => inbox.page(@game)
@@ -46,9 +52,12 @@ fn Session.obey(edit self, command: Command) -> Text {
   }
 }
 
+// With no 1.0, the reviewer makes do with the last release that was posted.
 pub fn Session.quit(edit self) -> Text {
   @is_over = true
-  "You hand in the keys.\n"
+  releases = @game.market.releases
+  last = releases.last() else return "\nYou hand in the keys. Crumb is never released.\n"
+  verdict.page(@game, last.build, release_notes.version_name(releases.size - 1))
 }
 
 fn advice(mistake: Mistake) -> Text {

@@ -71,6 +71,8 @@ pub fn Workshop.bug(self, fault: Fault) -> edit Bug {
 
 pub fn Workshop.is_finished(self, part: Part) -> Bool { @condition(part).progress >= part.effort }
 
+pub fn Workshop.is_complete(self) -> Bool { Part.all.all(part => @is_finished(part)) }
+
 pub fn Workshop.percent_built(self, part: Part) -> Int {
   @condition(part).progress * 100 / part.effort
 }

@@ -1,0 +1,70 @@
+// The magazine's review of the product, which is the player's score.
+import unicode
+import ./builds { Build, Symptom }
+import ./game { Game, payroll }
+import ./product { Part }
+import ./prose { heading, paragraph }
+import ./workshop
+
+table Item   | label: Str                                    | points: Int {
+  part       | "Parts added to the prototype"                | 5
+  customer   | "Customers who stayed"                        | 5
+  cash       | "Weeks of wages left to spend on advertising" | 1
+  bug        | "Bugs that the reviewer ran into"             | -4
+  masked_bug | "Bugs lurking behind logging"                 | -2
+  logging    | "Parts slowed down by logging"                | -1
+}
+
+fn count(item: Item, game: Game, build: Build) -> Int {
+  masked = build.faults.count(fault => {
+    builds.is_masked(Symptom { fault, trail: [fault.part] }, build.logged)
+  })
+
+  match item {
+    :part => build.parts.size - workshop.prototype.size
+    :customer => game.market.subscribers().size
+    :cash => if is_complete(build) { game.cash / payroll } else { 0 }
+    :bug => build.faults.size - masked
+    :masked_bug => masked
+    :logging => build.logged.size
+  }
+}
+
+fn is_complete(build: Build) -> Bool { build.parts.size == Part.all.size }
+
+pub fn score(game: Game, build: Build) -> Int {
+  Item.all.sum(item => item.points * count(item, game, build))
+}
+
+pub table stars(score: Int, is_complete: Bool) -> Int {
+  80.. | true => 5
+  65.. | true => 4
+  45.. | true => 3
+  25.. | _    => 2
+  _    | _    => 1
+}
+
+table quote(stars: Int) -> Str {
+  5    => "\"We tried for a week to break it, and then we baked a cake.\" Every bakery in the land orders a copy, and you buy the laundry."
+  4    => "\"Light, well risen, and only a little burnt underneath.\" The bank lends you enough for Crumb 2."
+  3    => "\"It does most of what it says, and several things that it doesn't.\" The studio survives, mainly by selling support."
+  2    => "\"Half baked.\" A larger firm buys you for the chairs."
+  else => "\"The disk makes a serviceable coaster.\" The laundry expands upstairs."
+}
+
+// `build` is what the reviewer was sent, and `version` is its name.
+pub fn page(game: Game, build: Build, version: Str) -> Text {
+  var rows = List<List<Text>>()
+  for item in Item.all {
+    amount = count(item, game, build)
+    rows.push(["  {item.label}", "{amount}", "x {item.points}", "{amount * item.points}"])
+  }
+
+  total = score(game, build)
+  rows.push(["  SCORE", "", "", "{total}"])
+  rating = stars(total, is_complete(build))
+  heading("Byte & Batter reviews Crumb {version}")
+    + unicode.format_table(rows, [:left, :right, :right, :right])
+    + "\n  [{"*".repeat(rating).pad_end(5)}] {rating.with_noun("star", "stars")} out of 5\n"
+    + paragraph(quote(rating), "  ", "  ")
+}
