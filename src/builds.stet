@@ -35,6 +35,11 @@ pub fn is_masked(symptom: Symptom, logged: [Part]) -> Bool {
   symptom.fault.kind == :timing and symptom.trail.any(part => logged.has(part))
 }
 
+// Says whether logging hides this fault everywhere, and not just along some trails.
+pub fn Build.hides(self, fault: Fault) -> Bool {
+  is_masked(Symptom { fault, trail: [fault.part] }, @logged)
+}
+
 // Sets off a fault, and returns what the user sees, if anything.
 pub fn Build.provoke(self, web: Web, fault: Fault, edit rng: Rng) -> Symptom? {
   claim if result is some(symptom) { symptom.fault == fault and is_real(web, self, symptom) }

@@ -88,12 +88,14 @@ pub fn Market.complaints(self) -> List<Fault> {
 // The player knows a complaint by this number, which starts at 1.
 pub fn Market.complaint_number(self, fault: Fault) -> Int? { (try @complaints().find(fault)) + 1 }
 
+// Says whether the version that this customer runs has the fault.
+pub fn Market.runs(self, baker: Baker, fault: Fault) -> Bool {
+  @releases[@customers[baker].version].build.faults.has(fault)
+}
+
 // Returns the subscribers who have complained of this fault, and whose version still has it.
 pub fn Market.sufferers(self, fault: Fault) -> List<Baker> {
-  @subscribers().filter(baker => {
-    @last_letter(baker, fault) is not none
-      and @releases[@customers[baker].version].build.faults.has(fault)
-  })
+  @subscribers().filter(baker => @last_letter(baker, fault) is not none and @runs(baker, fault))
 }
 
 // The week's complaints are added to `letters`, and the rest of its news is returned.

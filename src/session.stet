@@ -1,4 +1,5 @@
 // The conversation with the player: a line comes in, and whole lines go out.
+import ./biography
 import ./commands { Command, Mistake }
 import ./game { Game }
 import ./inbox
@@ -40,7 +41,7 @@ fn Session.obey(edit self, command: Command) -> Text {
     :plain(:launch) => {
       build = @game.launch()
       @is_over = true
-      verdict.page(@game, build, "1.0")
+      biography.page(@game, build) + verdict.page(@game, build, "1.0")
     }
     :plain(:status) => screens.status(@game)
     :plain(:map) => screens.map(@game.workshop)
@@ -55,9 +56,10 @@ fn Session.obey(edit self, command: Command) -> Text {
 // With no 1.0, the reviewer makes do with the last release that was posted.
 pub fn Session.quit(edit self) -> Text {
   @is_over = true
+  lives = biography.page(@game, none)
   releases = @game.market.releases
-  last = releases.last() else return "\nYou hand in the keys. Crumb is never released.\n"
-  verdict.page(@game, last.build, release_notes.version_name(releases.size - 1))
+  last = releases.last() else return lives + "\nYou hand in the keys. Crumb is never released.\n"
+  lives + verdict.page(@game, last.build, release_notes.version_name(releases.size - 1))
 }
 
 fn advice(mistake: Mistake) -> Text {

@@ -1,6 +1,6 @@
 // The magazine's review of the product, which is the player's score.
 import unicode
-import ./builds { Build, Symptom }
+import ./builds { Build }
 import ./game { Game, payroll }
 import ./product { Part }
 import ./prose { heading, paragraph }
@@ -16,10 +16,7 @@ table Item   | label: Str                                    | points: Int {
 }
 
 fn count(item: Item, game: Game, build: Build) -> Int {
-  masked = build.faults.count(fault => {
-    builds.is_masked(Symptom { fault, trail: [fault.part] }, build.logged)
-  })
-
+  masked = build.faults.count(fault => build.hides(fault))
   match item {
     :part => build.parts.size - workshop.prototype.size
     :customer => game.market.subscribers().size

@@ -1,0 +1,144 @@
+// The part of the final review that tells each bug's life story.
+import ./bakers
+import ./builds { Build, Symptom }
+import ./faults { Fault }
+import ./game { Game }
+import ./product
+import ./prose { heading, paragraph }
+import ./release_notes { version_name }
+import ./workshop { Bug, Method }
+
+// `launched` is version 1.0, if there was one.
+pub fn page(game: Game, launched: Build?) -> Text {
+  bugs = game.workshop.bugs
+  unheard = bugs.count(bug => bug.fix is none and game.market.complaint_number(bug.fault) is none)
+  var page = heading("The lives of the bugs")
+  page.add(
+    paragraph(
+      "Born: {bugs.size}. Fixed: {bugs.count(bug => bug.fix is not none)}. "
+        + "Alive, and never even suspected: {unheard}."
+    )
+  )
+  for at, bug in bugs {
+    page.add("\n" + paragraph(title(bug), "Bug {at + 1}: ", "  "))
+    page.add(paragraph(story(game, bug, launched), "  ", "  "))
+  }
+
+  page
+}
+
+fn title(bug: Bug) -> Text { "in {bug.fault.part.name}, {bug.fault.cause}." }
+
+fn story(game: Game, bug: Bug, launched: Build?) -> Text {
+  fault = bug.fault
+  sentences = [birth(game, bug)][..]
+    + travels(game, fault)
+    + notoriety(game, fault)
+    + pursuit(game, fault)
+    + [fate(bug, launched)]
+    + afterlife(game, bug)
+  sentences.join(" ")
+}
+
+fn birth(game: Game, bug: Bug) -> Text {
+  circumstances = match bug.origin {
+    :prototype => "during your famous weekend"
+    :building(stamp, part) if part == bug.fault.part => "in week {stamp.week}, to {stamp.who.title}"
+    :building(stamp, part) =>
+      "in week {stamp.week}, when {stamp.who.title} bent the code to fit {part.name}"
+    :cleaning(stamp) => "in week {stamp.week}, while {stamp.who.title} was only tidying up"
+    :fixing(stamp, parent) => {
+      at = game.workshop.bugs.find_where(other => other.fault == parent) else panic("it was fixed")
+      "in week {stamp.week}, out of {stamp.who.title}'s fix for bug {at + 1}"
+    }
+  }
+
+  "A {bug.fault.kind.name} fault, born {circumstances}."
+}
+
+fn travels(game: Game, fault: Fault) -> List<Text> {
+  var shipped = List<Int>(), hidden = List<Int>()
+  for version, release in game.market.releases {
+    if not release.build.faults.has(fault) { continue }
+    shipped.push(version)
+    if release.build.hides(fault) { hidden.push(version) }
+  }
+
+  if shipped.is_empty() { return [] }
+  disguise = if hidden.is_empty() { "" } else { ", and hid behind logging in {versions(hidden)}" }
+  ["It went out in {versions(shipped)}{disguise}."]
+}
+
+fn versions(numbers: [Int]) -> Text {
+  if numbers is [first, _, .., last] and last - first == numbers.size - 1 {
+    return "{version_name(first)} to {version_name(last)}"
+  }
+
+  prose.listing(numbers.map(number => version_name(number)))
+}
+
+fn notoriety(game: Game, fault: Fault) -> List<Text> {
+  letters = game.market.letters.filter(letter => letter.symptom.fault == fault)
+  first = letters.first() else return ["Nobody ever wrote about it."]
+  number = game.market.complaint_number(fault) else panic("a letter is a complaint")
+  var sentences: List<Text> = [
+    "In week {first.week} it surfaced {route(first.symptom)}, as complaint {number}.",
+  ]
+  lost = letters.filter(letter => letter.mood == :leaving).map(letter => letter.from)
+  if letters.size > 1 { sentences.push("It inspired {letters.size} letters.") }
+  if not lost.is_empty() {
+    sentences.push("It was the last straw for {bakers.titles(lost)}.")
+  }
+
+  sentences
+}
+
+fn route(symptom: Symptom) -> Text {
+  if symptom.trail.size == 1 { return "at home" }
+  between = symptom.trail[1..symptom.trail.size - 1]
+  detour = if between.is_empty() { "" } else { ", by way of {product.names(between)}" }
+  "in {symptom.seen_in().name}{detour}"
+}
+
+fn pursuit(game: Game, fault: Fault) -> List<Text> {
+  var sentences = List<Text>()
+  for entry in game.diary {
+    :worked(who, :investigated(quarry, looks)) = entry.event else continue
+    if quarry != fault { continue }
+    for look in looks {
+      searched = "{who.title} searched {look.part.name} in week {entry.week}"
+      match look.clue {
+        :vanished => sentences.push("It held its breath while {searched}.")
+        :innocent => sentences.push("{searched}, where it wasn't.")
+        :got_lost => sentences.push("{searched}, and got lost.")
+        :comes_from(_) | :solved => {}
+      }
+    }
+  }
+
+  sentences
+}
+
+table cause_of_death(method: Method) -> Str {
+  :tests     => "caught it with a test"
+  :cleanup   => "swept it up by accident"
+  :complaint => "tracked it down"
+}
+
+fn fate(bug: Bug, launched: Build?) -> Text {
+  if bug.fix is some(fix) {
+    return "{fix.stamp.who.title} {cause_of_death(fix.method)} in week {fix.stamp.week}."
+  }
+
+  if launched is some(build) and build.faults.has(bug.fault) {
+    return "It's ALIVE in 1.0{if build.hides(bug.fault) { ", asleep under the logging" } else { "" }}."
+  }
+
+  "It's still ALIVE, on a hard disk above the laundry."
+}
+
+fn afterlife(game: Game, bug: Bug) -> List<Text> {
+  hosts = game.market.subscribers().filter(baker => game.market.runs(baker, bug.fault))
+  if bug.fix is none or hosts.is_empty() { return [] }
+  ["It still haunts {bakers.titles(hosts)}, who never got the fix."]
+}
