@@ -6,7 +6,7 @@ import ./product { Link, Part, Web }
 
 // The percentage of the time that a fault's damage is passed up one more link before anyone sees
 // it.
-const spread_chance = 80
+const spread_chance = 90
 
 pub data Build { parts: List<Part>, faults: List<Fault>, logged: List<Part> }
 

@@ -16,6 +16,10 @@ const signup_chance = 70
 // A customer uses one of this many corners of the product each week, and each fault lives in one.
 const corners = 14
 
+// Customers seldom use a part directly if others are meant to be built on it, so its faults tend to
+// lie low until they can surface somewhere else. This percentage are noticed all the same.
+const backstage_chance = 25
+
 // The patience that's lost to a fault, and won back by a quiet week or by a fix that was asked for.
 const annoyance = 2
 const calm = 1
@@ -155,7 +159,10 @@ fn Market.use_product(edit self, week: Int, baker: Baker) {
 // Returns what goes wrong in a week of using this build, if anything does.
 fn stumble(web: Web, build: Build, edit rng: Rng) -> Symptom? {
   fault = try build.faults.get(rng.below(max(corners, build.faults.size)))
-  build.provoke(web, fault, edit rng)
+  symptom = try build.provoke(web, fault, edit rng)
+  is_behind_the_scenes = symptom.trail.size == 1 and not web.users(fault.part).is_empty()
+  if is_behind_the_scenes and not dice.happens(edit rng, backstage_chance) { return none }
+  symptom
 }
 
 fn Market.change_patience(edit self, baker: Baker, amount: Int) {

@@ -36,8 +36,8 @@ pub fn score(game: Game, build: Build) -> Int {
 pub table stars(score: Int, is_complete: Bool) -> Int {
   80.. | true => 5
   65.. | true => 4
-  45.. | true => 3
-  25.. | _    => 2
+  40.. | true => 3
+  15.. | _    => 2
   _    | _    => 1
 }
 

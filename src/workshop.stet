@@ -18,7 +18,7 @@ const slip_chance_per_mess = 2
 const logging_clutter = 3
 
 // The percentage of slips that land in a part below the one that's being built.
-const collateral_chance = 30
+const collateral_chance = 55
 
 // Each week of tests adds a layer, which stops this percentage of the part's new faults.
 pub const max_test_layers = 3
@@ -116,10 +116,10 @@ pub fn Workshop.build(edit self, stamp: Stamp, part: Part) {
   require @can_build(part)
 
   who = stamp.who
-  needs = @web.needs(part)
-  mess = @condition(part).mess + needs.sum(used => @condition(used).mess)
-  is_collateral = not needs.is_empty() and dice.happens(edit @rng, collateral_chance)
-  victim = if is_collateral { needs[@rng.below(needs.size)] } else { part }
+  mess = @condition(part).mess + @web.needs(part).sum(used => @condition(used).mess)
+  below = Part.all.filter(other => other != part and @web.rests_on(part, other))
+  is_collateral = not below.is_empty() and dice.happens(edit @rng, collateral_chance)
+  victim = if is_collateral { below[@rng.below(below.size)] } else { part }
   @risk_slip(victim, who.slip_chance + mess * slip_chance_per_mess, :building(stamp, part))
 
   pace = who.pace - @tangles_under(part).size

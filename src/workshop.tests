@@ -34,7 +34,7 @@ test "a tangled part slows down the work above it" {
   expect workshop.condition(:accounts).progress == 5
 }
 
-test "anyone can finish, and plants faults only in or just below their work" (
+test "anyone can finish, and plants faults only in or below their work" (
   seed: u32,
   who: Programmer,
 ) {
@@ -45,7 +45,7 @@ test "anyone can finish, and plants faults only in or just below their work" (
   for bug in workshop.bugs {
     :building(stamp, part) = bug.origin else continue
     expect stamp.who == who
-    expect bug.fault.part == part or workshop.web.needs(part).has(bug.fault.part)
+    expect workshop.web.rests_on(part, bug.fault.part)
   }
 }
 
