@@ -140,5 +140,5 @@ fn fate(bug: Bug, launched: Build?) -> Text {
 fn afterlife(game: Game, bug: Bug) -> List<Text> {
   hosts = game.market.subscribers().filter(baker => game.market.runs(baker, bug.fault))
   if bug.fix is none or hosts.is_empty() { return [] }
-  ["It still haunts {bakers.titles(hosts)}, who never got the fix."]
+  ["It lives on in the old copies run by {bakers.titles(hosts)}."]
 }

@@ -21,7 +21,7 @@ test "a story follows a bug through its releases, its letters and its pursuit" {
   expect story(game, game.workshop.bug(game.complaints()[0].fault), none)
     == "A subtle fault, born during your famous weekend. It went out in 0.1. "
       + "In week 2 it surfaced in recipes, as complaint 1. Priya tracked it down in week 3. "
-      + "It still haunts Mrs. Pym and Thierry, who never got the fix."
+      + "It lives on in the old copies run by Mrs. Pym and Thierry."
 }
 
 expect versions([0, 1]) == "0.1 and 0.2"

@@ -6,7 +6,18 @@ import ./team { Programmer }
 pub type Command = assign(List<Programmer>, Job) | plain(Verb)
 
 // The commands that are a single word.
-pub type Verb = next | ship | launch | status | map | inbox | customers | releases | help | quit
+pub type Verb =
+  | next
+  | ship
+  | launch
+  | status
+  | map
+  | inbox
+  | letters
+  | customers
+  | releases
+  | help
+  | quit
 
 pub type Mistake = unknown_command | unknown_job | unknown_part | not_a_number | extra_words
 

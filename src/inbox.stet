@@ -9,7 +9,18 @@ import ./workshop { Workshop }
 pub fn page(game: Game) -> Text {
   pending = game.complaints().filter(complaint => complaint.status != :closed)
   if pending.is_empty() { return "There are no complaints waiting. Enjoy it.\n" }
-  pending.map(complaint => entry(complaint, game.workshop)).join("")
+
+  var page = "\n" + pending.map(complaint => entry(complaint, game.workshop)).join("")
+  if pending.any(complaint => complaint.status == :vanished) {
+    page.add(
+      "\n" + paragraph("""
+        A timing fault vanishes whenever someone investigates. Tests can corner it in its own part,
+        once cleanup has taken any logging out of there. Or ship with the logging in, and hope.
+        """)
+    )
+  }
+
+  page
 }
 
 fn entry(complaint: Complaint, workshop: Workshop) -> Text {
@@ -24,15 +35,10 @@ fn outlook(complaint: Complaint, workshop: Workshop) -> Text {
   suspects = product.names(complaint.suspects(workshop), "or")
   match complaint.status {
     :open => "It's in {suspects}."
-    :vanished => {
-      "It VANISHES under logging, so it's a timing fault, in {suspects}. "
-        + "Tests of the right part can corner it, if that has no logging."
-    }
+    :vanished => "It VANISHED, so it's a timing fault. It's in {suspects}."
     :unshipped => "Fixed, but that helps nobody until you ship."
-    :uninstalled(waiting) => {
-      "The fix is posted, but {bakers.titles(waiting)} can't be helped by a disk in a drawer. "
-        + "Assign it to someone for a house call."
-    }
+    :uninstalled(waiting) =>
+      "Fixed and posted, but not installed by {bakers.titles(waiting)}. Assign it for a house call."
     :closed => "Closed."
   }
 }

@@ -65,6 +65,19 @@ table praise(baker: Baker) -> Str {
   :voss     => "Thank you, without prejudice."
 }
 
+// Returns every letter of complaint so far, under the week that it came in.
+pub fn archive(market: Market) -> Text {
+  if market.letters.is_empty() { return "Nobody has written yet.\n" }
+
+  var page = ""
+  for at, letter in market.letters {
+    if at == 0 or market.letters[at - 1].week != letter.week { page.add("\nWeek {letter.week}\n") }
+    page.add(complaint(market, at))
+  }
+
+  page
+}
+
 // `at` is a position in the market's letters.
 pub fn complaint(market: Market, at: Int) -> Text {
   letter = market.letters[at]

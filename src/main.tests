@@ -19,6 +19,10 @@ test "shipping the prototype brings customers, and then letters" with scenarios 
     expect output.contains("== Crumb 0.1: release notes, week 0 ==")
     expect output.contains("  * New customer: ")
     expect output.contains("  .-- NEW complaint 1, from ")
+
+    // The pile can be read again.
+    reread = run_command("--seed 1", input: "ship\n" + "next\n".repeat(8) + "letters\n").stdout
+    expect reread.count("  .-- ") == 2 * output.count("  .-- ")
   })
 }
 

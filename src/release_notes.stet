@@ -44,6 +44,10 @@ fn changes(before: Build, after: Build) -> List<Text> {
     if not after.faults.has(fault) { lines.push(apology(fault)) }
   }
 
+  if after.logged.any(part => not before.logged.has(part)) {
+    lines.push("Added logging. If Crumb seems slower, that's the sound of us caring.")
+  }
+
   if lines.is_empty() {
     lines.push("Various improvements. The label on the disk is a new color.")
   }

@@ -11,3 +11,8 @@ test "a release that only adds a fault looks like one that changes nothing" {
   before = Build { parts: [:clock], faults: [], logged: [] }
   expect changes(before, Build { ..before, faults: [:noon] }) == changes(before, before)
 }
+
+test "the notes own up to new logging" {
+  before = Build { parts: [:clock], faults: [], logged: [] }
+  expect changes(before, Build { ..before, logged: [:clock] })[0].starts_with("Added logging.")
+}

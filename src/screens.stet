@@ -17,22 +17,30 @@ pub fn welcome(game: Game) -> Text {
     and it's probably fine. Three programmers will write the rest:
     """))
   for who in Programmer.all { page.add(bullet("{who.title} {team.manner(who)}.")) }
-  page + "\n" + help()
+  page.add(
+    "\n" + paragraph("""
+      A bug shows in its own part or in any that relies on it, so read the letters with the map in
+      hand. Ship early, since customers pay, and find what tests can't. In the end a reviewer counts
+      your parts, your customers and your bugs.
+      """)
+  )
+  page + help()
 }
 
 pub fn help() -> Text {
   """
+
     WHO is mina, otto, priya or all. They keep a job until you give them another,
-    and choose their own targets when you don't. Words can be cut short, as in "n".
+    and choose their own targets when you don't. Words can be cut short, like "n".
       WHO features [PART]       build a part; this is where bugs come from
       WHO tests [PART]          catch that part's bugs, and keep new ones out
       WHO cleanup [PART]        clear out its mess and its logging
       WHO complaints [N]        follow a complaint to its cause, adding logging
       WHO complaint N in PART   look where you think that the cause is
       next                      work until next Friday, for {dollars(payroll)} in wages
-      ship                      post a release, for {dollars(postage)}; customers pay {dollars(market.fee)} a week
+      ship                      post a release to your customers, for {dollars(postage)}
       launch                    send 1.0 to the reviewer, and end the game
-      map, inbox, customers, releases, status      look at things
+      map, inbox, letters, customers, releases, status
       help, quit
 
     """
@@ -53,14 +61,14 @@ pub fn plan(game: Game) -> Text {
     return "The cash is gone. It's the last Friday: type \"launch\".\n"
   }
 
-  duties = game.plan().map(duty => "{duty.who.title} {intention(duty.task)}")
-  reminder = if game.workshop.is_complete() {
-    "Crumb is built. Launch it when you dare.\n"
-  } else {
-    ""
+  var page = ""
+  for at, duty in game.plan() {
+    lead = if at == 0 { "Next week:" } else { "" }
+    page.add("{lead.pad_end(10)} {duty.who.title} {intention(duty.task)}\n")
   }
 
-  paragraph("Next week: {duties.join("; ")}.", "", "  ") + reminder
+  if game.workshop.is_complete() { page.add("Crumb is built. Launch it when you dare.\n") }
+  page
 }
 
 fn intention(task: Task) -> Text {
@@ -90,7 +98,7 @@ pub fn map(workshop: Workshop) -> Text {
     ])
   }
 
-  unicode.format_table(rows, [])
+  "\n" + unicode.format_table(rows, [])
 }
 
 fn progress(workshop: Workshop, part: Part) -> Text {
@@ -117,7 +125,7 @@ pub fn customers(market: Market) -> Text {
     rows.push([baker.title, version_name(customer.version), mood, baker.habit.description])
   }
 
-  unicode.format_table(rows, [])
+  "\n" + unicode.format_table(rows, [])
 }
 
 pub fn refusal(reason: Refusal) -> Text {

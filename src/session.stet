@@ -3,6 +3,7 @@ import ./biography
 import ./commands { Command, Mistake }
 import ./game { Game }
 import ./inbox
+import ./mail
 import ./news
 import ./product { Part }
 import ./prose
@@ -15,7 +16,7 @@ pub type Session { pub readonly game: Game, pub readonly is_over: Bool = false }
 pub fn Session.new(seed: u32) -> Session { Session { game: Game.new(seed) } }
 
 pub fn Session.opening(self) -> Text {
-  screens.welcome(@game) + "\n" + screens.map(@game.workshop) + screens.status(@game)
+  screens.welcome(@game) + screens.map(@game.workshop) + screens.status(@game)
 }
 
 pub fn Session.respond(edit self, line: Str) -> Text {
@@ -46,6 +47,7 @@ fn Session.obey(edit self, command: Command) -> Text {
     :plain(:status) => screens.status(@game)
     :plain(:map) => screens.map(@game.workshop)
     :plain(:inbox) => inbox.page(@game)
+    :plain(:letters) => mail.archive(@game.market)
     :plain(:customers) => screens.customers(@game.market)
     :plain(:releases) => release_notes.history(@game.market.releases)
     :plain(:help) => screens.help()

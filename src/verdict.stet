@@ -60,8 +60,9 @@ pub fn page(game: Game, build: Build, version: Str) -> Text {
   total = score(game, build)
   rows.push(["  SCORE", "", "", "{total}"])
   rating = stars(total, is_complete(build))
+  caveat = if is_complete(build) { "" } else { " (an unfinished product gets two at most)" }
   heading("Byte & Batter reviews Crumb {version}")
     + unicode.format_table(rows, [:left, :right, :right, :right])
-    + "\n  [{"*".repeat(rating).pad_end(5)}] {rating.with_noun("star", "stars")} out of 5\n"
+    + "\n  [{"*".repeat(rating).pad_end(5)}] {rating.with_noun("star", "stars")} out of 5{caveat}\n"
     + paragraph(quote(rating), "  ", "  ")
 }
