@@ -136,6 +136,8 @@ fn Game.carry_out(edit self, duty: Duty) -> Work {
   match duty.task {
     :build(part) => {
       if @workshop.is_finished(part) { return :not_needed }
+
+      // allow(slow-guard): it looks at one or two parts, three times a week.
       @workshop.build(stamp, part)
       if @workshop.is_finished(part) { return :finished(part) }
       :built(part, @workshop.percent_built(part))

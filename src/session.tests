@@ -1,0 +1,174 @@
+// Whole games, typed by a player who chooses at random and makes mistakes. The checks read what's
+// printed, and compare it with the game's secrets.
+import random { Rng }
+import ./bakers { Baker }
+import ./faults { Fault }
+
+fn pick(edit rng: Rng, choices: [Text]) -> Text { rng.choice(choices) else panic("no choices") }
+
+fn random_line(edit rng: Rng) -> Text {
+  who = pick(edit rng, ["mina", "otto", "priya", "priya", "all"])
+  part = Part.all[rng.below(Part.all.size)].name
+  number = rng.below(12)
+  pick(edit rng, [
+    "next",
+    "next",
+    "next",
+    "next",
+    "ship",
+    "ship",
+    pick(edit rng, ["map", "inbox", "customers", "status", "releases", "help", "", "é \u{1b}"]),
+    "{who} features",
+    "{who} features",
+    "{who} complaints",
+    "{who} {pick(edit rng, ["tests", "cleanup"])}",
+    "{who} {pick(edit rng, ["features", "tests", "cleanup", "naps"])} {part}",
+    "{who} complaint {number}",
+    "{who} complaint {number} in {part}",
+  ])
+}
+
+// Plays until the cash is gone. `check` gets the game before each line, the line, the game after
+// it, and the reply.
+fn play_at_random(seed: u32, check: fn(Game, Str, Game, Str)) -> Session {
+  var session = Session.new(seed), rng = random.new(seed)
+  while session.game.can_pay_wages() {
+    before = copy session.game
+    line = random_line(edit rng)
+    reply = session.respond(line)
+    check(before, line, session.game, reply)
+  }
+
+  session
+}
+
+// Undoes the wrapping of lines, and the margin of a letter.
+fn unwrapped(page: Str) -> Text { page.replace("\n  | ", " ").words().list().join(" ") }
+
+// Works out from the links alone which parts depend on this one, including itself.
+fn dependents(game: Game, base: Part) -> Set<Part> {
+  var found = Set.of([base])
+  for _ in Part.all {
+    for link in game.workshop.web.links {
+      if found.has(link.used) { found.add(link.user) }
+    }
+  }
+
+  found
+}
+
+test "each printed letter describes a fault in its writer's version, seen at or above its part" (
+  seed: u32,
+) {
+  set_time_limit(120s)
+
+  // The model: the faults on each disk that was posted, and the disk that each baker last
+  // installed.
+  var disks = List<List<Fault>>(), installed = Map<Baker, Int>()
+  _ = play_at_random(seed, (before, _, after, reply) => {
+    if reply.contains("release notes") and after.cash < before.cash {
+      disks.push(
+        before.workshop.bugs
+          .filter(bug => bug.fix is none and before.workshop.is_finished(bug.fault.part))
+          .map(bug => bug.fault)
+      )
+    }
+
+    if after.week == before.week { return }
+    for event in after.news() {
+      if event is :heard(:joined(baker) | :installed(baker)) { installed[baker] = disks.size }
+    }
+
+    letters = unwrapped(reply)
+      .split_text(".-- ")
+      .list()[1..]
+      .filter(sheet => not sheet.starts_with("A postcard"))
+    expect letters.size == after.market.letters.size - before.market.letters.size
+    for letter in letters {
+      [writer] = Baker.all.filter(baker => letter.contains("from {baker.title} ("))
+        else panic("unsigned: {letter}")
+      expect letter.contains("(running 0.{installed[writer]})")
+      expect disks[installed[writer] - 1].any(fault => {
+        dependents(after, fault.part)
+          .any(part => letter.contains(" my {part.output} {fault.effect}"))
+      })
+    }
+  })
+}
+
+test "no cause is printed until its fault is fixed, and the review tells them all" (
+  seed: u32,
+  ending: Bool,
+) {
+  set_time_limit(120s)
+  var session = play_at_random(seed, (_, _, after, reply) => {
+    page = unwrapped(reply)
+    for bug in after.workshop.bugs {
+      if bug.fix is none { expect not page.contains(bug.fault.cause) }
+    }
+  })
+
+  review = unwrapped(session.respond(if ending { "launch" } else { "quit" }))
+  expect session.is_over
+  for fault in Fault.all {
+    is_planted = session.game.workshop.bugs.any(bug => bug.fault == fault)
+    expect review.count(fault.cause) == if is_planted { 1 } else { 0 }
+  }
+
+  expect review.count("ALIVE") == session.game.workshop.bugs.count(bug => bug.fix is none)
+}
+
+test "the inbox never rules out the guilty part, or calls the wrong fault a timing fault" (
+  seed: u32,
+) {
+  set_time_limit(120s)
+  _ = play_at_random(seed, (before, _, after, _) => {
+    if after.week == before.week { return }
+    for complaint in after.complaints() {
+      expect complaint.suspects(after.workshop).has(complaint.fault.part)
+      if complaint.status == :vanished { expect complaint.fault.kind == :timing }
+    }
+  })
+}
+
+test "replies are whole lines that fit a terminal, and only a move changes the game" (seed: u32) {
+  set_time_limit(120s)
+  var session = play_at_random(seed, (before, line, after, reply) => {
+    expect fits(reply)
+    was_move = line != "status" and (reply.contains("Next week:") or reply.contains("last Friday"))
+    if not was_move { expect is_unchanged(before, after) }
+  })
+
+  for line in ["letters", "launch"] { expect fits(session.respond(line)) }
+  expect fits(Session.new(seed).opening())
+}
+
+fn is_unchanged(before: Game, after: Game) -> Bool {
+  after.week == before.week
+    and after.cash == before.cash
+    and after.plan() == before.plan()
+    and after.workshop.bugs == before.workshop.bugs
+    and after.market.releases == before.market.releases
+}
+
+fn fits(page: Str) -> Bool {
+  (page.is_empty() or page.ends_with("\n")) and page.lines().all(line => line.char_count() <= 80)
+}
+
+test "fixes that aren't shipped make no difference to any customer" (seed: u32) {
+  set_time_limit(120s)
+  var idle = Session.new(seed)
+  for _ in 0..10 { _ = idle.respond("next") }
+  _ = idle.respond("ship")
+
+  var busy = copy idle
+  for line in ["mina cleanup", "otto tests", "priya complaints"] { _ = busy.respond(line) }
+  while idle.game.can_pay_wages() {
+    _ = idle.respond("next")
+    _ = busy.respond("next")
+    expect busy.game.market.letters == idle.game.market.letters
+    expect busy.game.market.customers == idle.game.market.customers
+  }
+
+  expect busy.game.workshop.bugs.any(bug => bug.fix is not none)
+}
