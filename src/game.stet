@@ -24,6 +24,9 @@ pub type Game {
 }
   claim @cash >= 0
 
+  // Symptoms spread through the same web that the map shows.
+  claim @market.web == @workshop.web
+
 // A move that's refused changes nothing.
 pub type Refusal =
   | already_finished(Part)
@@ -90,6 +93,13 @@ fn Game.objection_to(self, lead: Lead) -> Refusal? {
 // Posts a disk to every customer. Nobody has it yet when this returns.
 pub fn Game.ship(edit self) {
   claim if fails { identical(self, old self) }
+  claim if succeeds {
+    @market.releases
+      == old @market.releases + [Release { week: @week, build: @workshop.snapshot() }]
+  }
+
+  claim identical(@market.customers, old @market.customers)
+  claim @cash <= old @cash
 
   if @market.releases.last()?.week == @week { fail Refusal.already_shipped }
   if @cash < postage { fail Refusal.no_cash_for_postage }
@@ -111,6 +121,15 @@ pub fn Game.next_week(edit self) {
   claim if succeeds {
     @week == old @week + 1 and @cash == old @cash - payroll + @market.income()
   }
+
+  // However many customers there are, the cash runs down, so every game ends.
+  claim if succeeds { @cash < old @cash }
+
+  // No work, however many faults it fixes, changes what's on a disk that was posted.
+  claim @market.releases == old @market.releases
+
+  // The week's complaints come from the versions that their writers run.
+  claim market.are_current(@market, old @market.letters.size)
 
   if not @can_pay_wages() { fail Refusal.no_cash_for_payroll }
   duties = @plan()

@@ -33,6 +33,10 @@ pub fn Workshop.investigate(edit self, stamp: Stamp, symptom: Symptom, hunch: Pa
 }
 
 fn Workshop.look_in(edit self, part: Part, symptom: Symptom) -> Clue {
+  // Just the timing faults vanish, and they do so whenever someone looks along their trail.
+  claim (result == :vanished) == (symptom.fault.kind == :timing and symptom.trail.has(part))
+  claim if result == :solved { part == symptom.trail[0] and symptom.fault.kind != :timing }
+
   @logged.push_unique(part)
   clue = @read_logs(part, symptom)
   edit inquiry = @bug(symptom.fault).inquiry

@@ -58,6 +58,21 @@ pub type Market {
       and builds.is_real(@web, @releases[letter.version].build, letter.symptom)
   }
 
+  // A timing fault is never reported through a part that had logging in that version.
+  claim every letter in @letters {
+    letter.version < @releases.size
+      and not builds.is_masked(letter.symptom, @releases[letter.version].build.logged)
+  }
+
+// Each letter from this position on names the version that its writer runs.
+pub spec fn are_current(market: Market, from: Int) -> Bool {
+  every at in 0..market.letters.size {
+    if at >= from {
+      market.customers.get(market.letters[at].from)?.version == market.letters[at].version
+    }
+  }
+}
+
 pub fn Customer.has_left(self) -> Bool { @patience <= 0 }
 
 pub fn Customer.mood(self, baker: Baker) -> Mood {
@@ -105,6 +120,8 @@ pub fn Market.sufferers(self, fault: Fault) -> List<Baker> {
 // The week's complaints are added to `letters`, and the rest of its news is returned.
 pub fn Market.pass_week(edit self, week: Int) -> List<News> {
   claim @releases == old @releases
+  claim @letters.size >= old @letters.size and @letters[..old @letters.size] == old @letters
+  claim are_current(self, old @letters.size)
 
   var news = List<News>()
   if @releases.is_empty() { return news }

@@ -26,6 +26,8 @@ pub fn Session.respond(edit self, line: Str) -> Text {
 }
 
 fn Session.obey(edit self, command: Command) -> Text {
+  claim if fails { identical(self, old self) }
+
   match command {
     :assign(team, job) => {
       @game.assign(team, job)
