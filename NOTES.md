@@ -16,3 +16,21 @@ The spec is a short brief, so these were decided without the owner.
 5. The final review tells the story of every bug, and no bug is given away before it's found.
 6. The cash pays for six months of work, nobody works unpaid, and every game ends.
 7. A line that the game refuses changes nothing.
+
+## Other rules that a player would notice
+- A part can be built only when those that it relies on are finished, and a release holds only
+  finished parts. Each tangled part directly below one slows the work on it.
+- A job stands until it's changed. A programmer stays with a part until it's built, and with a
+  complaint until it's fixed or vanishes. A named test, cleanup or hunch is for one week.
+- A programmer whose job has nothing left in it idles, and the plan warns of that beforehand.
+- A fault is planted at most once in a game. Cleanup and fixes can plant faults too, and cleanup can
+  remove one by accident. Every fix is announced.
+- Logging in any part on a symptom's trail hides a timing fault, from customers too once they run it.
+- Letters about the same fault are filed under one complaint number, wherever it showed.
+- At most one release is posted each Friday. A customer always installs the latest, and a new
+  customer starts on it.
+- The prototype attracts two customers, and each further part one more. One who cancels never comes
+  back, and isn't replaced.
+- `launch` is free, and needs a finished product unless the cash has run out. After `quit`, or the
+  end of the input, the reviewer gets the last release that was posted, and not the studio's copy.
+- An unfinished product gets two stars at most, and no points for leftover cash.
