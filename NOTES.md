@@ -26,7 +26,8 @@ The spec is a short brief, so these were decided without the owner.
 - A fault is planted at most once in a game. Cleanup and fixes can plant faults too, and cleanup can
   remove one by accident. Every fix is announced.
 - Logging in any part on a symptom's trail hides a timing fault, from customers too once they run it.
-- Letters about the same fault are filed under one complaint number, wherever it showed.
+- Letters about the same fault are filed under one complaint number, wherever it showed. An
+  investigation starts where the first was seen, and picks up the trail of any of them.
 - At most one release is posted each Friday. A customer always installs the latest, and a new
   customer starts on it.
 - The prototype attracts two customers, and each further part one more. One who cancels never comes

@@ -45,8 +45,7 @@ pub fn Complaint.sightings(self) -> List<Part> {
 // Returns the parts that could hold the fault, going by the map, the letters and the notes.
 pub fn Complaint.suspects(self, workshop: Workshop) -> List<Part> {
   inquiry = workshop.bug(@fault).inquiry
-  var above = @sightings()
-  if inquiry.traced_to is some(lead) { above.push(lead) }
+  above = @sightings() + inquiry.traced_to
   Part.all.filter(suspect => {
     not inquiry.cleared.has(suspect) and above.all(part => workshop.web.rests_on(part, suspect))
   })

@@ -2,11 +2,11 @@
 import ./builds { Build }
 import ./complaints { Complaint }
 import ./events { Entry, Event, Work }
-import ./market { Market, Release }
+import ./market { Letter, Market, Release }
 import ./planning { Duty, Job, Lead }
 import ./product { Part, Web }
 import ./team { Programmer }
-import ./workshop { Stamp, Workshop }
+import ./workshop { Evidence, Stamp, Workshop }
 
 // All amounts are in dollars.
 pub const payroll = 3000
@@ -26,6 +26,21 @@ pub type Game {
 
   // Symptoms spread through the same web that the map shows.
   claim @market.web == @workshop.web
+
+// Each look in an investigation agrees with all the letters about that fault, and not just with the
+// first. A timing fault vanishes on any of their trails, and a fault is found only in its own part.
+spec fn agrees_with(letters: [Letter], event: Event) -> Bool {
+  :worked(_, :investigated(fault, looks)) = event else return true
+  every look in looks {
+    is_on_a_trail = any letter in letters {
+      letter.symptom.fault == fault and letter.symptom.trail.has(look.part)
+    }
+
+    (look.clue == :innocent) == (not is_on_a_trail)
+      and (look.clue == :vanished) == (is_on_a_trail and fault.kind == :timing)
+      and (look.clue != :solved or look.part == fault.part)
+  }
+}
 
 // A move that's refused changes nothing.
 pub type Refusal =
@@ -131,6 +146,10 @@ pub fn Game.next_week(edit self) {
   // The week's complaints come from the versions that their writers run.
   claim market.are_current(@market, old @market.letters.size)
 
+  claim every at in old @diary.size..@diary.size {
+    agrees_with(old @market.letters, @diary[at].event)
+  }
+
   if not @can_pay_wages() { fail Refusal.no_cash_for_payroll }
   duties = @plan()
   @cash -= payroll
@@ -151,6 +170,8 @@ pub fn Game.next_week(edit self) {
 }
 
 fn Game.carry_out(edit self, duty: Duty) -> Work {
+  claim agrees_with(@market.letters, :worked(duty.who, result))
+
   stamp = Stamp { week: @week, who: duty.who }
   match duty.task {
     :build(part) => {
@@ -164,9 +185,10 @@ fn Game.carry_out(edit self, duty: Duty) -> Work {
     :test(part) => :tested(part, @workshop.write_tests(stamp, part))
     :clean(part) => :cleaned(part, @workshop.clean_up(stamp, part))
     :investigate(lead) => {
-      symptom = @complaints()[lead.number - 1].letters[0].symptom
-      if @workshop.bug(symptom.fault).fix is not none { return :not_needed }
-      :investigated(symptom.fault, @workshop.investigate(stamp, symptom, lead.hunch))
+      fault = @complaints()[lead.number - 1].fault
+      if @workshop.bug(fault).fix is not none { return :not_needed }
+      evidence = Evidence { fault, trails: @market.trails(fault) }
+      :investigated(fault, @workshop.investigate(stamp, evidence, lead.hunch))
     }
     :visit(number) => {
       :uninstalled(bakers) = @complaints()[number - 1].status else return :not_needed

@@ -147,3 +147,22 @@ test "1.0 can be launched once it's finished, or when the cash has run out" {
   slow.skip(1)
   expect slow.launch().parts.size == 4
 }
+
+test "a timing fault vanishes from a part where only a later letter saw it" {
+  var game = Game.new(1)
+  game.ship()
+  game.skip(5)
+  game.ship()
+  game.skip(6)
+  complaint = game.complaints()[9]
+  expect complaint.fault == :two_writers
+  expect complaint.letters.map(letter => letter.symptom.trail)
+    == [[:storage, :calendar], [:storage, :accounts]]
+
+  game.assign([:otto], :complaints(Lead { number: 10, hunch: :accounts }))
+  game.next_week()
+  expect game.news()[1] is :worked(:otto, :investigated(_, [look]))
+    and look.part == :accounts
+    and look.clue == :vanished
+  expect game.complaints()[9].status == :vanished
+}

@@ -1,50 +1,71 @@
-// Following a symptom down its trail, by adding logging to one part after another.
+// Following a complaint down its trails, by adding logging to one part after another.
 part of workshop
 
 // Each point of mess adds to the chance of getting lost in a part, and tests take from it.
 const lost_chance_per_mess = 5
 const lost_chance_per_test_layer = 15
 
-// What the studio has learned about a bug. The fault is in `traced_to` or below it, and isn't in
-// any part that's `cleared`.
-pub data Inquiry { traced_to: Part? = none, cleared: List<Part> = [], has_vanished: Bool = false }
+// What there is to find out about a complaint: the trail of each of its letters, oldest first.
+pub data Evidence { fault: Fault, trails: List<Trail> } where trails.size > 0
+
+// What the studio has learned about a bug. The fault is in or below every part in `traced_to`, and
+// isn't in any part that's `cleared`.
+pub data Inquiry {
+  traced_to: List<Part> = [],
+  cleared: List<Part> = [],
+  has_vanished: Bool = false,
+}
 
 // What came of looking in a part.
 pub type Clue = innocent | comes_from(Part) | got_lost | vanished | solved
 
 pub data Look { part: Part, clue: Clue }
 
-// Spends a week on a symptom of a bug that hasn't been fixed. The first look is in `hunch`, if
-// there is one, and the rest pick up the trail where it was left.
-pub fn Workshop.investigate(edit self, stamp: Stamp, symptom: Symptom, hunch: Part?) -> List<Look> {
-  require @bug(symptom.fault).fix is none
+// A part is called innocent only if it's on no trail. Just the timing faults vanish, and they do so
+// whenever someone looks along any of their trails. A fault is found only where a trail starts.
+pub spec fn is_truthful(evidence: Evidence, look: Look) -> Bool {
+  is_on_a_trail = any trail in evidence.trails { trail.has(look.part) }
+  (look.clue == :innocent) == (not is_on_a_trail)
+    and (look.clue == :vanished) == (is_on_a_trail and evidence.fault.kind == :timing)
+    and (look.clue != :solved or (any trail in evidence.trails { trail[0] == look.part }))
+}
+
+// Spends a week on a bug that hasn't been fixed. The first look is in `hunch`, if there is one, and
+// the rest pick up the trail where it was left.
+pub fn Workshop.investigate(
+  edit self,
+  stamp: Stamp,
+  evidence: Evidence,
+  hunch: Part?,
+) -> List<Look> {
+  require @bug(evidence.fault).fix is none
+  claim every look in result { is_truthful(evidence, look) }
+  claim result.size > 0 and (hunch is none or result[0].part == hunch)
 
   var looks = List<Look>()
   for step in 0..stamp.who.looks {
-    lead = @bug(symptom.fault).inquiry.traced_to else symptom.seen_in()
+    lead = @bug(evidence.fault).inquiry.lead() else evidence.first_sighting()
     part = if step == 0 { hunch else lead } else { lead }
-    clue = @look_in(part, symptom)
+    clue = @look_in(part, evidence)
     looks.push(Look { part, clue })
-    if clue == :solved { @fix(symptom.fault, Fix { stamp, method: :complaint }) }
+    if clue == :solved { @fix(evidence.fault, Fix { stamp, method: :complaint }) }
     if clue is :solved | :vanished { break }
   }
 
   looks
 }
 
-fn Workshop.look_in(edit self, part: Part, symptom: Symptom) -> Clue {
-  // Just the timing faults vanish, and they do so whenever someone looks along their trail.
-  claim (result == :vanished) == (symptom.fault.kind == :timing and symptom.trail.has(part))
-  claim if result == :solved { part == symptom.trail[0] and symptom.fault.kind != :timing }
+fn Workshop.look_in(edit self, part: Part, evidence: Evidence) -> Clue {
+  claim is_truthful(evidence, Look { part, clue: result })
 
   @logged.push_unique(part)
-  clue = @read_logs(part, symptom)
-  edit inquiry = @bug(symptom.fault).inquiry
+  clue = @read_logs(part, evidence)
+  edit inquiry = @bug(evidence.fault).inquiry
   match clue {
     :innocent => inquiry.cleared.push_unique(part)
-    :comes_from(lower) => inquiry.narrow_to(lower)
+    :comes_from(lower) => inquiry.traced_to.push_unique(lower)
     :vanished => {
-      inquiry.narrow_to(part)
+      inquiry.traced_to.push_unique(part)
       inquiry.has_vanished = true
     }
     :got_lost | :solved => {}
@@ -53,19 +74,20 @@ fn Workshop.look_in(edit self, part: Part, symptom: Symptom) -> Clue {
   clue
 }
 
-fn Workshop.read_logs(edit self, part: Part, symptom: Symptom) -> Clue {
-  at = symptom.trail.find(part) else return :innocent
-  if builds.is_masked(symptom, @logged) { return :vanished }
+fn Workshop.read_logs(edit self, part: Part, evidence: Evidence) -> Clue {
+  trail = evidence.trails.first_where(trail => trail.has(part)) else return :innocent
+  if builds.is_masked(Symptom { fault: evidence.fault, trail }, @logged) { return :vanished }
 
   condition = @condition(part)
   lost_chance =
     condition.mess * lost_chance_per_mess - condition.test_layers * lost_chance_per_test_layer
   if dice.happens(edit @rng, lost_chance) { return :got_lost }
-  if at == 0 { :solved } else { :comes_from(symptom.trail[at - 1]) }
+  at = trail.find(part) else panic("this trail has the part")
+  if at == 0 { :solved } else { :comes_from(trail[at - 1]) }
 }
 
-// A hunch may be further up the trail than the studio had got. Lower parts are listed first.
-fn Inquiry.narrow_to(edit self, part: Part) {
-  if @traced_to is some(known) and Int(known) < Int(part) { return }
-  @traced_to = part
-}
+fn Evidence.first_sighting(self) -> Part { @trails[0][@trails[0].size - 1] }
+
+// A hunch may be further up than the studio had got, so this is the lowest part that's been reached
+// and not the latest. Lower parts are listed first.
+fn Inquiry.lead(self) -> Part? { Part.all.first_where(part => @traced_to.has(part)) }

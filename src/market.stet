@@ -2,7 +2,7 @@
 // workshop, so a fix only gets here inside a release.
 import random { Rng }
 import ./bakers { Baker }
-import ./builds { Build, Symptom }
+import ./builds { Build, Symptom, Trail }
 import ./dice
 import ./faults { Fault }
 import ./product { Web }
@@ -106,6 +106,11 @@ pub fn Market.complaints(self) -> List<Fault> {
 
 // The player knows a complaint by this number, which starts at 1.
 pub fn Market.complaint_number(self, fault: Fault) -> Int? { (try @complaints().find(fault)) + 1 }
+
+// Returns the trail of each letter about this fault, oldest first.
+pub fn Market.trails(self, fault: Fault) -> List<Trail> {
+  @letters.filter(letter => letter.symptom.fault == fault).map(letter => letter.symptom.trail)
+}
 
 // Says whether the version that this customer runs has the fault.
 pub fn Market.runs(self, baker: Baker, fault: Fault) -> Bool {

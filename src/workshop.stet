@@ -2,7 +2,7 @@
 part investigation
 
 import random { Rng }
-import ./builds { Build, Symptom }
+import ./builds { Build, Symptom, Trail }
 import ./dice
 import ./faults { Fault }
 import ./product { Part, Web }

@@ -116,48 +116,66 @@ test "cleanup removes the mess, and can plant a fault unless tests stop it" {
 
 // Returns a tidy workshop, where nobody gets lost, and a symptom that's seen two links from its
 // cause.
-fn mystery(fault: Fault, seed: Int) -> (Workshop, Symptom) {
+fn mystery(fault: Fault, seed: Int) -> (Workshop, Evidence) {
   var workshop = harboring(fault, seed)
   for edit condition in workshop.conditions { condition.mess = 0 }
-  (workshop, Symptom { fault, trail: [:clock, :calendar, :invoices] })
+  (workshop, Evidence { fault, trails: [[:clock, :calendar, :invoices]] })
 }
 
 test "an investigation follows the trail down, and leaves logging behind" {
-  (start, symptom) = mystery(:epoch, 1)
+  (start, evidence) = mystery(:epoch, 1)
   var workshop = copy start
-  expect workshop.investigate(by(:otto), symptom, none)
+  expect workshop.investigate(by(:otto), evidence, none)
     == [Look { part: :invoices, clue: :comes_from(:calendar) }]
-  expect workshop.investigate(by(:priya), symptom, none).map(look => look.clue)
+  expect workshop.investigate(by(:priya), evidence, none).map(look => look.clue)
     == [:comes_from(:clock), :solved]
   expect workshop.bug(:epoch).fix == Fix { stamp: by(:priya), method: :complaint }
   expect workshop.logged == [:invoices, :calendar, :clock]
 }
 
 test "a right hunch skips the trail, and a wrong one loses no ground" {
-  (start, symptom) = mystery(:epoch, 1)
+  (start, evidence) = mystery(:epoch, 1)
   var workshop = copy start
-  expect workshop.investigate(by(:otto), symptom, :storage)[0].clue == :innocent
-  expect workshop.investigate(by(:otto), symptom, :calendar)[0].clue == :comes_from(:clock)
-  expect workshop.investigate(by(:otto), symptom, :invoices)[0].clue == :comes_from(:calendar)
-  expect workshop.bug(:epoch).inquiry == Inquiry { traced_to: :clock, cleared: [:storage] }
-  expect workshop.investigate(by(:otto), symptom, :clock)[0].clue == :solved
+  expect workshop.investigate(by(:otto), evidence, :storage)[0].clue == :innocent
+  expect workshop.investigate(by(:otto), evidence, :calendar)[0].clue == :comes_from(:clock)
+  expect workshop.investigate(by(:otto), evidence, :invoices)[0].clue == :comes_from(:calendar)
+  expect workshop.bug(:epoch).inquiry
+    == Inquiry { traced_to: [:clock, :calendar], cleared: [:storage] }
+  expect workshop.investigate(by(:otto), evidence, :clock)[0].clue == :solved
+}
+
+test "a hunch on a later letter's trail is followed down that trail" {
+  (start, first) = mystery(:epoch, 1)
+  var workshop = copy start
+  later: Trail = [:clock, :network, :money]
+  evidence = Evidence { ..first, trails: first.trails + [later] }
+  expect workshop.investigate(by(:priya), evidence, :money) == [
+    Look { part: :money, clue: :comes_from(:network) },
+    Look { part: :network, clue: :comes_from(:clock) },
+  ]
+
+  // A look further up another trail doesn't send the next one back there.
+  expect workshop.investigate(by(:priya), evidence, :invoices) == [
+    Look { part: :invoices, clue: :comes_from(:calendar) },
+    Look { part: :clock, clue: :solved },
+  ]
 }
 
 test "a timing fault vanishes whenever someone investigates, and is still there" {
-  (start, symptom) = mystery(:torn_tick, 1)
+  (start, evidence) = mystery(:torn_tick, 1)
   var workshop = copy start
   hunch: Part? = each(none, :calendar, :clock)
   for who in Programmer.all {
-    expect workshop.investigate(by(who), symptom, hunch).map(look => look.clue) == [:vanished]
+    expect workshop.investigate(by(who), evidence, hunch).map(look => look.clue) == [:vanished]
   }
 
   expect workshop.snapshot().faults == [:torn_tick]
 }
 
 test "tests can corner a vanished fault, but not through logging in its part" {
-  symptom = Symptom { fault: :torn_tick, trail: [:clock, :network] }
+  evidence = Evidence { fault: :torn_tick, trails: [[:clock, :network]] }
   counts = [Part.network, :clock][..].map(hunch => frequency(:torn_tick, (edit workshop) => {
-    _ = workshop.investigate(by(:otto), symptom, hunch)
+    _ = workshop.investigate(by(:otto), evidence, hunch)
     workshop.write_tests(by(:mina), :clock).has(:torn_tick)
   }))
 
@@ -165,9 +183,9 @@ test "tests can corner a vanished fault, but not through logging in its part" {
 }
 
 test "logging is shipped, until cleanup takes it out" {
-  (start, symptom) = mystery(:torn_tick, 1)
+  (start, evidence) = mystery(:torn_tick, 1)
   var workshop = copy start
-  _ = workshop.investigate(by(:otto), symptom, :clock)
+  _ = workshop.investigate(by(:otto), evidence, :clock)
   expect workshop.snapshot().logged == [:clock]
   _ = workshop.clean_up(by(:otto), :clock)
   expect workshop.snapshot().logged.is_empty()
