@@ -108,12 +108,17 @@ fn Game.objection_to(self, lead: Lead) -> Refusal? {
 // Posts a disk to every customer. Nobody has it yet when this returns.
 pub fn Game.ship(edit self) {
   claim if fails { identical(self, old self) }
+  claim succeeds == (old @cash >= postage and (old @market.releases).last()?.week != old @week)
   claim if succeeds {
-    @market.releases
-      == old @market.releases + [Release { week: @week, build: @workshop.snapshot() }]
+    @market.releases.last() is some(release)
+      and @market.releases == old @market.releases + [release]
+      and release.week == @week
+      and workshop.is_copy_of(@workshop, release.build)
+      and @cash == old @cash - postage
   }
 
   claim identical(@market.customers, old @market.customers)
+  claim identical(@workshop, old @workshop)
   claim @cash <= old @cash
 
   if @market.releases.last()?.week == @week { fail Refusal.already_shipped }
@@ -124,7 +129,11 @@ pub fn Game.ship(edit self) {
 
 // Returns version 1.0. It has to be finished, unless there's no cash left to finish it with.
 pub fn Game.launch(self) -> Build {
-  claim if @cash < payroll { succeeds }
+  claim succeeds == (@cash < payroll or (every part: Part { @workshop.is_finished(part) }))
+  claim if succeeds { workshop.is_copy_of(@workshop, result) }
+  claim if succeeds and @cash >= payroll {
+    every part: Part { result.parts.has(part) }
+  }
 
   if @can_pay_wages() and not @workshop.is_complete() { fail Refusal.unfinished }
   @workshop.snapshot()

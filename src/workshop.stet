@@ -51,6 +51,7 @@ pub type Workshop {
   conditions: List<Condition>,
   rng: Rng,
 }
+  claim @conditions.size == Part.all.size
 
 pub fn Workshop.new(web: Web, seed: u32) -> Workshop {
   conditions = List.filled(Part.all.size, Condition {})
@@ -98,13 +99,23 @@ pub fn Workshop.clutter(self, part: Part) -> Int {
   @condition(part).mess + if @logged.has(part) { logging_clutter } else { 0 }
 }
 
-// Returns what a release would hold: the finished parts, with the faults that they have today.
+// The build has just the parts that have had all their work, with just the unfixed faults and the
+// logging that those parts have in the workshop.
+pub spec fn is_copy_of(workshop: Workshop, build: Build) -> Bool {
+  (every part: Part {
+    build.parts.has(part) == (workshop.conditions[Int(part)].progress >= part.effort)
+      and build.logged.has(part) == (build.parts.has(part) and workshop.logged.has(part))
+  })
+    and (every fault: Fault {
+      build.faults.has(fault)
+        == (build.parts.has(fault.part)
+          and (any bug in workshop.bugs { bug.fault == fault and bug.fix is none }))
+    })
+}
+
+// Returns what a release would hold.
 pub fn Workshop.snapshot(self) -> Build {
-  claim every fault: Fault {
-    result.faults.has(fault)
-      == (result.parts.has(fault.part)
-        and (any bug in @bugs { bug.fault == fault and bug.fix is none }))
-  }
+  claim is_copy_of(self, result)
 
   parts = Part.all.filter(part => @is_finished(part))
   faults = @bugs.filter(bug => bug.fix is none and parts.has(bug.fault.part)).map(bug => bug.fault)
