@@ -2,7 +2,7 @@
 import ./builds { Build }
 import ./complaints { Complaint }
 import ./events { Entry, Event, Work }
-import ./market { Letter, Market, Release }
+import ./market { Letter, Market, News, Release }
 import ./planning { Duty, Job, Lead }
 import ./product { Part, Web }
 import ./team { Programmer }
@@ -26,6 +26,34 @@ pub type Game {
 
   // Symptoms spread through the same web that the map shows.
   claim @market.web == @workshop.web
+
+  // A customer's version changes only by installing the latest posted release, which goes in the
+  // diary. Thanks in the diary are for a fault that its writer no longer runs.
+  claim every pub method { is_recorded(old self, self) }
+
+spec fn is_recorded(before: Game, after: Game) -> Bool {
+  if not before.diary.is_prefix_of(after.diary) { return false }
+  heard = heard_in(after.diary[before.diary.size..])
+  market.explains_versions(heard, before.market, after.market)
+    and market.are_thanks_earned(heard, before.market, after.market)
+}
+
+proof fn records_add_up(first: Game, second: Game, third: Game) {
+  require is_recorded(first, second) and is_recorded(second, third)
+  require first.market.releases == second.market.releases
+  require second.market.releases == third.market.releases
+  require first.market.letters == second.market.letters
+  claim is_recorded(first, third)
+
+  prove third.diary[first.diary.size..]
+    == second.diary[first.diary.size..] + third.diary[second.diary.size..]
+  prove heard_in(third.diary[first.diary.size..])
+    == heard_in(second.diary[first.diary.size..]) + heard_in(third.diary[second.diary.size..])
+}
+
+spec fn heard_in(entries: [Entry]) -> [News] {
+  entries.filter_map(entry => if entry.event is :heard(news) { news } else { none })
+}
 
 // Each look in an investigation agrees with all the letters about that fault, and not just with the
 // first. A timing fault vanishes on any of their trails, and a fault is found only in its own part.
@@ -154,6 +182,9 @@ pub fn Game.next_week(edit self) {
 
   // The week's complaints come from the versions that their writers run.
   claim market.are_current(@market, old @market.letters.size)
+  claim every at in old @market.letters.size..@market.letters.size {
+    @market.letters[at].week == @week
+  }
 
   claim every at in old @diary.size..@diary.size {
     agrees_with(old @market.letters, @diary[at].event)
@@ -165,8 +196,16 @@ pub fn Game.next_week(edit self) {
   @week += 1
 
   for duty in duties {
-    work = @carry_out(duty)
-    @record(:worked(duty.who, work))
+    invariant is_recorded(old self, self)
+    invariant every at in old @diary.size..@diary.size {
+      agrees_with(old @market.letters, @diary[at].event)
+    }
+
+    invariant @market.letters == old @market.letters and @market.releases == old @market.releases
+
+    spec before = self
+    @work_on(duty)
+    proof records_add_up(old self, before, self)
   }
 
   inbox = @complaints()
@@ -174,12 +213,33 @@ pub fn Game.next_week(edit self) {
     @jobs[duty.who] = planning.next_job(@jobs[duty.who], duty.task, inbox)
   }
 
-  for news in @market.pass_week(@week) { @record(:heard(news)) }
+  spec before_trade = self
+  @trade()
+  proof records_add_up(old self, before_trade, self)
+}
+
+fn Game.work_on(edit self, duty: Duty) {
+  claim is_recorded(old self, self)
+  claim every at in old @diary.size..@diary.size { agrees_with(@market.letters, @diary[at].event) }
+
+  work = @carry_out(duty)
+  spec worked = self
+  @record(:worked(duty.who, work))
+  proof records_add_up(old self, worked, self)
+}
+
+// The customers use the product for a week, and pay for it.
+fn Game.trade(edit self) {
+  claim is_recorded(old self, self)
+  claim every at in old @diary.size..@diary.size { @diary[at].event is :heard(_) }
+
+  @hear(@market.pass_week(@week))
   @cash += @market.income()
 }
 
 fn Game.carry_out(edit self, duty: Duty) -> Work {
   claim agrees_with(@market.letters, :worked(duty.who, result))
+  claim is_recorded(old self, self)
 
   stamp = Stamp { week: @week, who: duty.who }
   match duty.task {
@@ -201,7 +261,7 @@ fn Game.carry_out(edit self, duty: Duty) -> Work {
     }
     :visit(number) => {
       :uninstalled(bakers) = @complaints()[number - 1].status else return :not_needed
-      for news in @market.visit(bakers) { @record(:heard(news)) }
+      @hear(@market.visit(bakers))
       :visited(bakers)
     }
     :idle => :idled
@@ -209,6 +269,12 @@ fn Game.carry_out(edit self, duty: Duty) -> Work {
 }
 
 fn Game.record(edit self, take event: Event) { @diary.push(Entry { week: @week, event }) }
+
+fn Game.hear(edit self, heard: [News]) {
+  claim (old @diary).is_prefix_of(@diary) and heard_in(@diary[old @diary.size..]) == heard
+
+  @diary += heard.map(news => Entry { week: @week, event: :heard(news) })
+}
 
 // Returns the events of the week that has just been worked.
 pub fn Game.news(self) -> List<Event> {

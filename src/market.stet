@@ -64,6 +64,41 @@ pub type Market {
       and not builds.is_masked(letter.symptom, @releases[letter.version].build.logged)
   }
 
+  // Posted releases and letters are never changed or taken back.
+  claim every method {
+    (old @releases).is_prefix_of(@releases) and (old @letters).is_prefix_of(@letters)
+  }
+
+// Those who are said to have joined or installed run the latest release, and everyone else runs
+// what they ran before.
+pub spec fn explains_versions(news: [News], before: Market, after: Market) -> Bool {
+  every baker: Baker {
+    version = after.customers.get(baker)?.version
+    if news.has(:joined(baker)) or news.has(:installed(baker)) {
+      version is some(latest) and latest == after.releases.size - 1
+    } else {
+      version == before.customers.get(baker)?.version
+    }
+  }
+}
+
+// Thanks come from someone who had complained of the fault, and ran it, and now doesn't.
+pub spec fn are_thanks_earned(news: [News], before: Market, after: Market) -> Bool {
+  every baker: Baker, fault: Fault {
+    if news.has(:thanked(baker, fault)) {
+      (any letter in before.letters { letter.from == baker and letter.symptom.fault == fault })
+        and is_exposed(before, baker, fault)
+        and not is_exposed(after, baker, fault)
+    }
+  }
+}
+
+pub spec fn is_exposed(market: Market, baker: Baker, fault: Fault) -> Bool {
+  market.customers.get(baker) is some(customer)
+    and market.releases.get(customer.version) is some(release)
+    and release.build.faults.has(fault)
+}
+
 // Each letter from this position on names the version that its writer runs.
 pub spec fn are_current(market: Market, from: Int) -> Bool {
   every at in 0..market.letters.size {
@@ -125,25 +160,40 @@ pub fn Market.sufferers(self, fault: Fault) -> List<Baker> {
 // The week's complaints are added to `letters`, and the rest of its news is returned.
 pub fn Market.pass_week(edit self, week: Int) -> List<News> {
   claim @releases == old @releases
-  claim @letters.size >= old @letters.size and @letters[..old @letters.size] == old @letters
   claim are_current(self, old @letters.size)
+  claim every at in old @letters.size..@letters.size { @letters[at].week == week }
+  claim explains_versions(result, old self, self) and are_thanks_earned(result, old self, self)
 
   var news = List<News>()
   if @releases.is_empty() { return news }
 
   for baker in @subscribers() {
+    invariant explains_versions(news, old self, self) and are_thanks_earned(news, old self, self)
+
     if dice.happens(edit @rng, baker.habit.install_chance) { @install_latest(baker, edit news) }
   }
 
   @attract(edit news)
-  for baker in @subscribers() { @use_product(week, baker) }
+  for baker in @subscribers() {
+    invariant explains_versions(news, old self, self) and are_thanks_earned(news, old self, self)
+
+    @use_product(week, baker)
+  }
+
   news
 }
 
 // A programmer installs the latest release for each of these subscribers.
 pub fn Market.visit(edit self, bakers: [Baker]) -> List<News> {
+  claim explains_versions(result, old self, self) and are_thanks_earned(result, old self, self)
+
   var news = List<News>()
-  for baker in bakers { @install_latest(baker, edit news) }
+  for baker in bakers {
+    invariant explains_versions(news, old self, self) and are_thanks_earned(news, old self, self)
+
+    @install_latest(baker, edit news)
+  }
+
   news
 }
 
