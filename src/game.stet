@@ -27,6 +27,11 @@ pub type Game {
   // Symptoms spread through the same web that the map shows.
   claim @market.web == @workshop.web
 
+  // Every fault on a disk is one that was planted, and so has a life story.
+  claim every release in @market.releases, fault in release.build.faults {
+    any bug in @workshop.bugs { bug.fault == fault }
+  }
+
   // A customer's version changes only by installing the latest posted release, which goes in the
   // diary. Thanks in the diary are for a fault that its writer no longer runs.
   claim every pub method { is_recorded(old self, self) }

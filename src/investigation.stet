@@ -60,7 +60,7 @@ fn Workshop.look_in(edit self, part: Part, evidence: Evidence) -> Clue {
 
   @logged.push_unique(part)
   clue = @read_logs(part, evidence)
-  edit inquiry = @bug(evidence.fault).inquiry
+  edit inquiry = @bugs[@position(evidence.fault)].inquiry
   match clue {
     :innocent => inquiry.cleared.push_unique(part)
     :comes_from(lower) => inquiry.traced_to.push_unique(lower)

@@ -53,6 +53,30 @@ pub type Workshop {
 }
   claim @conditions.size == Part.all.size
 
+  // A fault is planted at most once, so one that's fixed is gone for good.
+  claim every at in 0..@bugs.size, earlier in 0..at { @bugs[earlier].fault != @bugs[at].fault }
+
+  // Neither logging nor an investigation ever cures a timing fault, and no other fault vanishes.
+  claim every bug in @bugs {
+    if bug.fault.kind == :timing {
+      bug.fix?.method != :complaint
+    } else {
+      not bug.inquiry.has_vanished
+    }
+  }
+
+  claim every pub method { keeps_history(old @bugs, @bugs) }
+
+// No bug is forgotten, and neither its birth nor its fix is ever rewritten.
+pub spec fn keeps_history(before: [Bug], after: [Bug]) -> Bool {
+  before.size <= after.size
+    and (every at in 0..before.size {
+      after[at].fault == before[at].fault
+        and after[at].origin == before[at].origin
+        and (before[at].fix is none or after[at].fix == before[at].fix)
+    })
+}
+
 pub fn Workshop.new(web: Web, seed: u32) -> Workshop {
   conditions = List.filled(Part.all.size, Condition {})
   var workshop = Workshop { web, bugs: [], conditions, rng: random.stream(seed, 1) }
@@ -66,8 +90,10 @@ pub fn Workshop.new(web: Web, seed: u32) -> Workshop {
 
 pub fn Workshop.condition(self, part: Part) -> Condition { @conditions[Int(part)] }
 
-pub fn Workshop.bug(self, fault: Fault) -> edit Bug {
-  @bugs.first_where(bug => bug.fault == fault) else panic("only a planted fault is looked up")
+pub fn Workshop.bug(self, fault: Fault) -> read Bug { @bugs[@position(fault)] }
+
+fn Workshop.position(self, fault: Fault) -> Int {
+  @bugs.find_where(bug => bug.fault == fault) else panic("only a planted fault is looked up")
 }
 
 pub fn Workshop.is_finished(self, part: Part) -> Bool { @condition(part).progress >= part.effort }
@@ -143,6 +169,8 @@ pub fn Workshop.build(edit self, stamp: Stamp, part: Part) {
 pub fn Workshop.write_tests(edit self, stamp: Stamp, part: Part) -> List<Fault> {
   var caught = List<Fault>()
   for fault in @faults_in(part) {
+    invariant every other in caught { is_alive(@bugs, other) }
+
     if builds.is_masked(Symptom { fault, trail: [part] }, @logged) { continue }
     chance = if @bug(fault).inquiry.has_vanished { stress_chance } else { fault.kind.test_chance }
     if dice.happens(edit @rng, chance + stamp.who.test_bonus) { caught.push(fault) }
@@ -150,7 +178,7 @@ pub fn Workshop.write_tests(edit self, stamp: Stamp, part: Part) -> List<Fault> 
 
   edit condition = @conditions[Int(part)]
   condition.test_layers = min(condition.test_layers + 1, max_test_layers)
-  for fault in caught { @fix(fault, Fix { stamp, method: :tests }) }
+  @fix_all(caught, Fix { stamp, method: :tests })
   caught
 }
 
@@ -158,10 +186,12 @@ pub fn Workshop.write_tests(edit self, stamp: Stamp, part: Part) -> List<Fault> 
 pub fn Workshop.clean_up(edit self, stamp: Stamp, part: Part) -> List<Fault> {
   var removed = List<Fault>()
   for fault in @faults_in(part) {
+    invariant every other in removed { is_alive(@bugs, other) }
+
     if dice.happens(edit @rng, cleanup_chance) { removed.push(fault) }
   }
 
-  for fault in removed { @fix(fault, Fix { stamp, method: :cleanup }) }
+  @fix_all(removed, Fix { stamp, method: :cleanup })
   @risk_slip(part, stamp.who.slip_chance / 2, :cleaning(stamp))
   @conditions[Int(part)].mess = 0
   @logged.retain(other => other != part)
@@ -172,9 +202,26 @@ fn Workshop.faults_in(self, part: Part) -> List<Fault> {
   @bugs.filter(bug => bug.fault.part == part and bug.fix is none).map(bug => bug.fault)
 }
 
+fn Workshop.fix_all(edit self, faults: [Fault], fix: Fix) {
+  proved require fix.method != :complaint, every fault in faults { is_alive(@bugs, fault) }
+  claim keeps_history(old @bugs, @bugs)
+
+  for fault in faults {
+    invariant keeps_history(old @bugs, @bugs)
+
+    @fix(fault, fix)
+  }
+}
+
+spec fn is_alive(bugs: [Bug], fault: Fault) -> Bool {
+  any bug in bugs { bug.fault == fault and bug.fix is none }
+}
+
 // A fix is a change like any other, so it may plant a new fault.
 fn Workshop.fix(edit self, fault: Fault, fix: Fix) {
-  @bug(fault).fix = fix
+  proved require fault.kind != :timing or fix.method != :complaint
+
+  @bugs[@position(fault)].fix = fix
   @risk_slip(fault.part, fix.stamp.who.slip_chance / 2, :fixing(fix.stamp, fault))
 }
 
