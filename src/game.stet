@@ -36,6 +36,22 @@ pub type Game {
   // diary. Thanks in the diary are for a fault that its writer no longer runs.
   claim every pub method { is_recorded(old self, self) }
 
+  // The code changes only in a week whose wages were in the bank, and no move gains cash.
+  claim every pub method {
+    if @week == old @week {
+      identical(@workshop, old @workshop) and @cash <= old @cash
+    } else {
+      @week == old @week + 1 and old @cash >= payroll and @cash < old @cash
+    }
+  }
+
+// What the customers would make of a week if the studio were shut.
+spec fn left_alone(before: Market, week: Int) -> Market {
+  var after = copy before
+  _ = after.pass_week(week)
+  after
+}
+
 spec fn is_recorded(before: Game, after: Game) -> Bool {
   if not before.diary.is_prefix_of(after.diary) { return false }
   heard = heard_in(after.diary[before.diary.size..])
@@ -185,6 +201,11 @@ pub fn Game.next_week(edit self) {
   // No work, however many faults it fixes, changes what's on a disk that was posted.
   claim @market.releases == old @market.releases
 
+  // Nor does it make any difference to a customer, unless someone takes them a posted disk.
+  claim if succeeds and (every duty in old @plan() { duty.task is not :visit(_) }) {
+    identical(@market, left_alone(old @market, @week))
+  }
+
   // The week's complaints come from the versions that their writers run.
   claim market.are_current(@market, old @market.letters.size)
   claim every at in old @market.letters.size..@market.letters.size {
@@ -202,6 +223,7 @@ pub fn Game.next_week(edit self) {
 
   for duty in duties {
     invariant is_recorded(old self, self)
+    invariant identical(@market, old @market) or (any other in duties { other.task is :visit(_) })
     invariant every at in old @diary.size..@diary.size {
       agrees_with(old @market.letters, @diary[at].event)
     }
@@ -225,6 +247,7 @@ pub fn Game.next_week(edit self) {
 
 fn Game.work_on(edit self, duty: Duty) {
   claim is_recorded(old self, self)
+  claim duty.task is :visit(_) or identical(@market, old @market)
   claim every at in old @diary.size..@diary.size { agrees_with(@market.letters, @diary[at].event) }
 
   work = @carry_out(duty)
@@ -236,6 +259,7 @@ fn Game.work_on(edit self, duty: Duty) {
 // The customers use the product for a week, and pay for it.
 fn Game.trade(edit self) {
   claim is_recorded(old self, self)
+  claim identical(@market, left_alone(old @market, @week))
   claim every at in old @diary.size..@diary.size { @diary[at].event is :heard(_) }
 
   @hear(@market.pass_week(@week))

@@ -20,6 +20,9 @@ pub fn Session.opening(self) -> Text {
 }
 
 pub fn Session.respond(edit self, line: Str) -> Text {
+  // A line changes nothing unless it's understood and accepted.
+  claim Session.obey returned _ or identical(self, old self)
+
   if line.is_blank() { return "" }
   command = commands.parse(line) catch mistake { return advice(mistake) }
   @obey(command) catch reason { screens.refusal(reason) }
@@ -27,6 +30,9 @@ pub fn Session.respond(edit self, line: Str) -> Text {
 
 fn Session.obey(edit self, command: Command) -> Text {
   claim if fails { identical(self, old self) }
+
+  // Looking at a page is free.
+  claim command is :assign(_, _) | :plain(:next | :ship) or identical(@game, old @game)
 
   match command {
     :assign(team, job) => {
