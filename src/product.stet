@@ -58,6 +58,8 @@ pub fn Web.new(seed: u32) -> Web {
 
 // Returns the parts that this one relies on directly.
 pub fn Web.needs(self, part: Part) -> List<Part> {
+  claim every used: Part { result.has(used) == @links.has(Link { user: part, used }) }
+
   Part.all.filter(used => @links.has(Link { user: part, used }))
 }
 

@@ -3,6 +3,8 @@
 import random { Rng }
 import ./bakers { Baker }
 import ./faults { Fault }
+import ./product { Link }
+import ./reading { unwrapped }
 
 fn pick(edit rng: Rng, choices: [Text]) -> Text { rng.choice(choices) else panic("no choices") }
 
@@ -42,14 +44,11 @@ fn play_at_random(seed: u32, check: fn(Game, Str, Game, Str)) -> Session {
   session
 }
 
-// Undoes the wrapping of lines, and the margin of a letter.
-fn unwrapped(page: Str) -> Text { page.replace("\n  | ", " ").words().list().join(" ") }
-
 // Works out from the links alone which parts depend on this one, including itself.
-fn dependents(game: Game, base: Part) -> Set<Part> {
+fn dependents(links: Set<Link>, base: Part) -> Set<Part> {
   var found = Set.of([base])
   for _ in Part.all {
-    for link in game.workshop.web.links {
+    for link in links {
       if found.has(link.used) { found.add(link.user) }
     }
   }
@@ -62,8 +61,9 @@ test "each printed letter describes a fault in its writer's version, seen at or 
 ) {
   set_time_limit(120s)
 
-  // The model: the faults on each disk that was posted, and the disk that each baker last
-  // installed.
+  // The model: the printed map, the faults on each disk that was posted, and the disk that each
+  // baker last installed.
+  links = reading.links_on_map(Session.new(seed).opening())
   var disks = List<List<Fault>>(), installed = Map<Baker, Int>()
   _ = play_at_random(seed, (before, _, after, reply) => {
     if reply.contains("release notes") and after.cash < before.cash {
@@ -89,7 +89,7 @@ test "each printed letter describes a fault in its writer's version, seen at or 
         else panic("unsigned: {letter}")
       expect letter.contains("(running 0.{installed[writer]})")
       expect disks[installed[writer] - 1].any(fault => {
-        dependents(after, fault.part)
+        dependents(links, fault.part)
           .any(part => letter.contains(" my {part.output} {fault.effect}"))
       })
     }
