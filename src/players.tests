@@ -1,7 +1,9 @@
-// Scripted players, for the tests that need whole games.
+// Scripted and random players, for the tests that need whole games.
+import random { Rng }
 import ./game { Game, payroll, postage }
 import ./planning { Job, Lead }
 import ./product { Part }
+import ./session { Session }
 import ./team { Programmer }
 
 pub type Style =
@@ -65,4 +67,42 @@ fn hunt(game: Game, style: Style) -> Job? {
   }
 
   if game.workshop.logged.has(part) { :cleanup(part) } else { :tests(part) }
+}
+
+fn pick(edit rng: Rng, choices: [Text]) -> Text { rng.choice(choices) else panic("no choices") }
+
+fn random_line(edit rng: Rng) -> Text {
+  who = pick(edit rng, ["mina", "otto", "priya", "priya", "all"])
+  part = Part.all[rng.below(Part.all.size)].name
+  number = rng.below(12)
+  pick(edit rng, [
+    "next",
+    "next",
+    "next",
+    "next",
+    "ship",
+    "ship",
+    pick(edit rng, ["map", "inbox", "customers", "status", "releases", "help", "", "é \u{1b}"]),
+    "{who} features",
+    "{who} features",
+    "{who} complaints",
+    "{who} {pick(edit rng, ["tests", "cleanup"])}",
+    "{who} {pick(edit rng, ["features", "tests", "cleanup", "naps"])} {part}",
+    "{who} complaint {number}",
+    "{who} complaint {number} in {part}",
+  ])
+}
+
+// Plays until the cash is gone. `check` gets the game before each line, the line, the game after
+// it, and the reply.
+pub fn play_at_random(seed: u32, check: fn(Game, Str, Game, Str)) -> Session {
+  var session = Session.new(seed), rng = random.new(seed)
+  while session.game.can_pay_wages() {
+    before = copy session.game
+    line = random_line(edit rng)
+    reply = session.respond(line)
+    check(before, line, session.game, reply)
+  }
+
+  session
 }

@@ -1,48 +1,10 @@
 // Whole games, typed by a player who chooses at random and makes mistakes. The checks read what's
 // printed, and compare it with the game's secrets.
-import random { Rng }
 import ./bakers { Baker }
 import ./faults { Fault }
+import ./players { play_at_random }
 import ./product { Link }
 import ./reading { unwrapped }
-
-fn pick(edit rng: Rng, choices: [Text]) -> Text { rng.choice(choices) else panic("no choices") }
-
-fn random_line(edit rng: Rng) -> Text {
-  who = pick(edit rng, ["mina", "otto", "priya", "priya", "all"])
-  part = Part.all[rng.below(Part.all.size)].name
-  number = rng.below(12)
-  pick(edit rng, [
-    "next",
-    "next",
-    "next",
-    "next",
-    "ship",
-    "ship",
-    pick(edit rng, ["map", "inbox", "customers", "status", "releases", "help", "", "é \u{1b}"]),
-    "{who} features",
-    "{who} features",
-    "{who} complaints",
-    "{who} {pick(edit rng, ["tests", "cleanup"])}",
-    "{who} {pick(edit rng, ["features", "tests", "cleanup", "naps"])} {part}",
-    "{who} complaint {number}",
-    "{who} complaint {number} in {part}",
-  ])
-}
-
-// Plays until the cash is gone. `check` gets the game before each line, the line, the game after
-// it, and the reply.
-fn play_at_random(seed: u32, check: fn(Game, Str, Game, Str)) -> Session {
-  var session = Session.new(seed), rng = random.new(seed)
-  while session.game.can_pay_wages() {
-    before = copy session.game
-    line = random_line(edit rng)
-    reply = session.respond(line)
-    check(before, line, session.game, reply)
-  }
-
-  session
-}
 
 // Works out from the links alone which parts depend on this one, including itself.
 fn dependents(links: Set<Link>, base: Part) -> Set<Part> {

@@ -1,0 +1,75 @@
+// The weekly reports of whole random games, as a player reads them.
+import ./notebook
+import ./product { Part }
+
+test "the reports tell of every install, fix, finished part and piece of logging" (seed: u32) {
+  set_time_limit(120s)
+  _ = notebook.follow(seed, (_, notes, game) => {
+    expect notes.runs
+      == Map.of_pairs(game.market.customers.map((baker, customer) => (baker, customer.version + 1)))
+    expect notes.subscribers() == game.market.subscribers()
+    expect Set.of(notes.finished)
+      == Set.of(Part.all.filter(part => game.workshop.is_finished(part)))
+    expect Set.of(notes.logged) == Set.of(game.workshop.logged)
+    for bug in game.workshop.bugs {
+      chore = notes.fix_of(bug.fault)
+      expect chore?.week == bug.fix?.stamp.week and chore?.who == bug.fix?.stamp.who
+    }
+  })
+}
+
+test "a postcard comes just when someone installs the fix for a fault that they wrote about" (
+  seed: u32,
+) {
+  set_time_limit(120s)
+  _ = notebook.follow(seed, (before, notes, _) => {
+    for baker in Baker.all {
+      cured = before.letters.filter(letter => {
+        letter.from == baker
+          and before.is_exposed(baker, letter.fault)
+          and not notes.is_exposed(baker, letter.fault)
+      })
+
+      postcards = notes.postcards.filter(card => card.week == notes.week and card.from == baker)
+      expect postcards.size == min(cured.size, 1)
+      expect postcards.all(card => cured.any(letter => letter.number == card.number))
+    }
+  })
+}
+
+test "each fault has one complaint number, and each letter's writer runs that fault" (seed: u32) {
+  set_time_limit(120s)
+  var faults = List<Fault>()
+  _ = notebook.follow(seed, (before, notes, _) => {
+    for letter in notes.letters[before.letters.size..] {
+      faults.push_unique(letter.fault)
+      expect faults.get(letter.number - 1) == letter.fault
+      expect notes.is_exposed(letter.from, letter.fault)
+    }
+  })
+}
+
+test "what the logs are said to show agrees with the letters that had come in" (seed: u32) {
+  set_time_limit(120s)
+  _ = notebook.follow(seed, (before, notes, game) => {
+    for chore in notes.chores[before.chores.size..] {
+      for search in chore.searches() {
+        fault = before.fault_behind(search.number)
+        trails = game.market.letters[..before.letters.size]
+          .filter(letter => letter.symptom.fault == fault)
+          .map(letter => letter.symptom.trail)
+        is_on_a_trail = trails.any(trail => trail.has(search.part))
+        expect (search.finding == :innocent) == (not is_on_a_trail)
+        expect (search.finding == :vanished) == (is_on_a_trail and fault.kind == :timing)
+        if search.finding == :found { expect search.part == fault.part }
+        if search.finding == :pointer {
+          expect trails.any(trail => {
+            trail.find(search.part) is some(at)
+              and at > 0
+              and chore.text.contains("{search.part.name} point to {trail[at - 1].name}.")
+          })
+        }
+      }
+    }
+  })
+}
