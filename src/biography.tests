@@ -131,15 +131,13 @@ fn expected_letters(notes: Notebook, game: Game, fault: Fault) -> List<Text> {
 fn expected_searches(notes: Notebook, fault: Fault) -> List<Text> {
   number = notes.letters_about(fault).first()?.number else return []
   var sentences = List<Text>()
-  for chore in notes.chores {
-    for search in chore.searches().filter(search => search.number == number) {
-      deed = "{chore.who.title} searched {search.part.name} in week {chore.week}"
-      match search.finding {
-        :innocent => sentences.push("{deed}, where it wasn't.")
-        :lost => sentences.push("{deed}, and got lost.")
-        :vanished => sentences.push("It held its breath while {deed}.")
-        :pointer | :found => {}
-      }
+  for search in notes.searches_for(number) {
+    deed = "{search.who.title} searched {search.part.name} in week {search.week}"
+    match search.finding {
+      :innocent => sentences.push("{deed}, where it wasn't.")
+      :lost => sentences.push("{deed}, and got lost.")
+      :vanished => sentences.push("It held its breath while {deed}.")
+      :pointer(_) | :found => {}
     }
   }
 

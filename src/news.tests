@@ -52,23 +52,19 @@ test "each fault has one complaint number, and each letter's writer runs that fa
 test "what the logs are said to show agrees with the letters that had come in" (seed: u32) {
   set_time_limit(120s)
   _ = notebook.follow(seed, (before, notes, game) => {
-    for chore in notes.chores[before.chores.size..] {
-      for search in chore.searches() {
-        fault = before.fault_behind(search.number)
-        trails = game.market.letters[..before.letters.size]
-          .filter(letter => letter.symptom.fault == fault)
-          .map(letter => letter.symptom.trail)
-        is_on_a_trail = trails.any(trail => trail.has(search.part))
-        expect (search.finding == :innocent) == (not is_on_a_trail)
-        expect (search.finding == :vanished) == (is_on_a_trail and fault.kind == :timing)
-        if search.finding == :found { expect search.part == fault.part }
-        if search.finding == :pointer {
-          expect trails.any(trail => {
-            trail.find(search.part) is some(at)
-              and at > 0
-              and chore.text.contains("{search.part.name} point to {trail[at - 1].name}.")
-          })
-        }
+    for search in notes.searches[before.searches.size..] {
+      fault = before.fault_behind(search.number)
+      trails = game.market.letters[..before.letters.size]
+        .filter(letter => letter.symptom.fault == fault)
+        .map(letter => letter.symptom.trail)
+      is_on_a_trail = trails.any(trail => trail.has(search.part))
+      expect (search.finding == :innocent) == (not is_on_a_trail)
+      expect (search.finding == :vanished) == (is_on_a_trail and fault.kind == :timing)
+      if search.finding == :found { expect search.part == fault.part }
+      if search.finding is :pointer(lower) {
+        expect trails.any(
+          trail => trail.find(lower) is some(at) and trail.get(at + 1) == search.part
+        )
       }
     }
   })

@@ -6,7 +6,7 @@ import ./faults { Fault }
 import ./game { Game }
 import ./players
 import ./product { Part }
-import ./reading { unwrapped }
+import ./reading { part_named, unwrapped }
 import ./session { Session }
 import ./team { Programmer }
 
@@ -16,6 +16,9 @@ pub data Chore { week: Int, who: Programmer, text: Text }
 pub data Letter { week: Int, from: Baker, number: Int, fault: Fault, seen_in: Part, cancels: Bool }
 pub data Postcard { week: Int, from: Baker, number: Int }
 
+pub type Finding = innocent | pointer(Part) | lost | vanished | found
+pub data Search { week: Int, who: Programmer, number: Int, part: Part, finding: Finding }
+
 pub data Notebook {
   week: Int = 0,
   finished: List<Part> = [:storage, :clock, :network, :recipes],
@@ -23,6 +26,7 @@ pub data Notebook {
   disks: List<Build> = [],
   runs: Map<Baker, Int> = Map(),  // 1 is version 0.1.
   chores: List<Chore> = [],
+  searches: List<Search> = [],
   letters: List<Letter> = [],
   postcards: List<Postcard> = [],
 }
@@ -71,6 +75,10 @@ pub fn Notebook.letters_about(self, fault: Fault) -> List<Letter> {
   @letters.filter(letter => letter.fault == fault)
 }
 
+pub fn Notebook.searches_for(self, number: Int) -> List<Search> {
+  @searches.filter(search => search.number == number)
+}
+
 pub fn Notebook.fault_behind(self, number: Int) -> Fault {
   @letters.first_where(letter => letter.number == number)?.fault else panic("no complaint {number}")
 }
@@ -107,7 +115,11 @@ fn Notebook.read_chore(edit self, chore: Chore) {
     if chore.text.contains(" cleaned up {part.name}.") { @logged.retain(other => other != part) }
   }
 
-  for search in chore.searches() { @logged.push_unique(search.part) }
+  for search in searches_in(chore) {
+    @logged.push_unique(search.part)
+    @searches.push(search)
+  }
+
   @chores.push(chore)
 }
 
@@ -133,26 +145,29 @@ fn number_after(label: Str, text: Str) -> Int {
   rest[..rest.skip(0, ascii_set("0123456789"))].to_int() else panic("no number in: {text}")
 }
 
-pub table Finding | before: Str           | after: Str {
-  innocent        | "The logs show that " | " is innocent"
-  pointer         | "The logs in "        | " point to"
-  lost            | "The mess in "        | " made"
-  vanished        | "With logging in "    | ", it VANISHED"
-  found           | "There it was, in "   | "!"
-}
-
-pub data Search { number: Int, part: Part, finding: Finding }
-
-pub fn Chore.searches(self) -> List<Search> {
-  if not @text.contains(" took up complaint ") { return [] }
-  number = number_after("complaint ", @text)
+// Returns the searches that a chore tells of, in order.
+fn searches_in(chore: Chore) -> List<Search> {
+  if not chore.text.contains(" took up complaint ") { return [] }
+  number = number_after("complaint ", chore.text)
   var searches = List<Search>()
-  for sentence in @text.split_text(". ") {
-    finding = Finding.all.first_where(finding => sentence.starts_with(finding.before)) else continue
-    [part] = Part.all.filter(
-      part => sentence.contains("{finding.before}{part.name}{finding.after}")
-    ) else panic("no part: {sentence}")
-    searches.push(Search { number, part, finding })
+  for sentence in chore.text.split_text(". ") {
+    words = sentence.words().map(word => word.trim_chars(ascii_set(",.!")))
+    (name, finding): (Str, Finding) = match words {
+      ["The", "logs", "show", "that", part, "is", "innocent"] => (part, :innocent)
+      ["The", "logs", "in", part, "point", "to", lower] => (part, :pointer(part_named(lower)))
+      ["The", "mess", "in", part, ..] => (part, :lost)
+      ["With", "logging", "in", part, "it", "VANISHED"] => (part, :vanished)
+      ["There", "it", "was", "in", part, "FIXED:", ..] => (part, :found)
+      else => continue
+    }
+
+    searches.push(Search {
+      week: chore.week,
+      who: chore.who,
+      number,
+      part: part_named(name),
+      finding,
+    })
   }
 
   searches

@@ -82,7 +82,17 @@ fn random_line(edit rng: Rng) -> Text {
     "next",
     "ship",
     "ship",
-    pick(edit rng, ["map", "inbox", "customers", "status", "releases", "help", "", "é \u{1b}"]),
+    pick(edit rng, [
+      "map",
+      "inbox",
+      "customers",
+      "status",
+      "releases",
+      "letters",
+      "help",
+      "",
+      "é \u{1b}",
+    ]),
     "{who} features",
     "{who} features",
     "{who} complaints",

@@ -3,20 +3,7 @@
 import ./bakers { Baker }
 import ./faults { Fault }
 import ./players { play_at_random }
-import ./product { Link }
-import ./reading { unwrapped }
-
-// Works out from the links alone which parts depend on this one, including itself.
-fn dependents(links: Set<Link>, base: Part) -> Set<Part> {
-  var found = Set.of([base])
-  for _ in Part.all {
-    for link in links {
-      if found.has(link.used) { found.add(link.user) }
-    }
-  }
-
-  found
-}
+import ./reading { dependents, unwrapped }
 
 test "each printed letter describes a fault in its writer's version, seen at or above its part" (
   seed: u32,
@@ -66,7 +53,13 @@ test "no cause is printed until its fault is fixed, and the review tells them al
   var session = play_at_random(seed, (_, _, after, reply) => {
     page = unwrapped(reply)
     for bug in after.workshop.bugs {
-      if bug.fix is none { expect not page.contains(bug.fault.cause) }
+      if bug.fix is not none { continue }
+      expect not page.contains(bug.fault.cause)
+
+      // Until someone writes in, there's no word of what it does either.
+      if after.market.complaint_number(bug.fault) is none {
+        expect not page.contains(bug.fault.effect)
+      }
     }
   })
 
@@ -133,4 +126,13 @@ test "fixes that aren't shipped make no difference to any customer" (seed: u32) 
   }
 
   expect busy.game.workshop.bugs.any(bug => bug.fix is not none)
+}
+
+test "a move that can't be paid for, or comes too soon, is refused in words" {
+  var session = Session.new(1)
+  expect session.respond("launch").starts_with("Crumb isn't finished.") and not session.is_over
+  for _ in 0..26 { _ = session.respond("next") }
+  expect session.respond("next").starts_with("You can't pay for another week.")
+  expect session.respond("ship") == "You can't afford the stamps.\n"
+  expect session.respond("launch").contains("reviews Crumb 1.0") and session.is_over
 }
