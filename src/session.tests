@@ -136,3 +136,18 @@ test "a move that can't be paid for, or comes too soon, is refused in words" {
   expect session.respond("ship") == "You can't afford the stamps.\n"
   expect session.respond("launch").contains("reviews Crumb 1.0") and session.is_over
 }
+
+test "the pile of letters has just those that came in, under their weeks" (seed: u32) {
+  set_time_limit(120s)
+  var pile = ""
+  var session = play_at_random(seed, (before, _, after, reply) => {
+    if after.week == before.week { return }
+    sheets = reply.split_text("\n\n")
+      .filter(block => block.starts_with("  .-- ") and not block.contains("A postcard"))
+    if not sheets.is_empty() { pile.add("\nWeek {after.week}\n") }
+    for sheet in sheets { pile.add("\n{sheet}\n") }
+  })
+
+  expect session.respond("letters")
+    == if pile.is_empty() { "Nobody has written yet.\n" } else { pile }
+}

@@ -1,4 +1,6 @@
+import ./notebook
 import ./players { Style }
+import ./reading
 
 test "the score adds up parts and cash, and takes off bugs and logging" {
   build = Build { parts: Part.all, faults: [:epoch, :torn_tick, :early_save], logged: [:clock] }
@@ -8,6 +10,38 @@ test "the score adds up parts and cash, and takes off bugs and logging" {
 test "an unfinished product earns nothing for its cash, and two stars at best" (points: Int) {
   expect score(Game.new(1), Build { parts: workshop.prototype, faults: [], logged: [] }) == 0
   expect stars(points, false) <= 2
+}
+
+test stars {
+  14, true => 1
+  15, true => 2
+  39, true => 2
+  40, true => 3
+  64, true => 3
+  65, true => 4
+  79, true => 4
+  80, true => 5
+}
+
+test "the reviewer counts what's on the disk that they were sent" (seed: u32, launches: Bool) {
+  set_time_limit(120s)
+  (played, notes) = notebook.follow(seed, (_, _, _) => {})
+  var session = copy played
+  review = reading.unwrapped(session.respond(if launches { "launch" } else { "quit" }))
+  sent: Build? = if launches { notes.disk(played.game) } else { notes.disks.last() }
+  expect review.contains("Byte & Batter") == (sent is not none)
+  disk = sent else return
+
+  added = disk.parts.size - 4
+  loyal = notes.subscribers().size
+  lurking = disk.faults.count(fault => fault.kind == :timing and disk.logged.has(fault.part))
+  met = disk.faults.size - lurking
+  expect review.contains("reviews Crumb {if launches { "1.0" } else { "0.{notes.disks.size}" }} =")
+  expect review.contains("prototype {added} x 5 ") and review.contains("stayed {loyal} x 5 ")
+  expect review.contains("ran into {met} x -4 ")
+    and review.contains("behind logging {lurking} x -2 ")
+  expect review.contains("down by logging {disk.logged.size} x -1 ")
+  expect review.contains("SCORE {5 * (added + loyal) - 4 * met - 2 * lurking - disk.logged.size} [")
 }
 
 fn median_score(style: Style) -> Int {
