@@ -1,3 +1,8 @@
+import ./complaints
+import ./planning { Job }
+import ./players
+import ./screens
+
 fn new_workshop(seed: u32) -> Workshop { Workshop.new(Web.new(seed), seed) }
 
 fn by(who: Programmer) -> Stamp { Stamp { week: 1, who } }
@@ -189,4 +194,43 @@ test "logging is shipped, until cleanup takes it out" {
   expect workshop.snapshot().logged == [:clock]
   _ = workshop.clean_up(by(:otto), :clock)
   expect workshop.snapshot().logged.is_empty()
+}
+
+test "logging hides no other fault from tests, and helps cleanup to remove none" {
+  fault = each(Fault.epoch, :summer_time, :torn_tick)
+  for seed in 0..50 {
+    var plain = harboring(fault, seed)
+    var logged = Workshop { ..plain, logged: Part.all }
+    expect logged.clean_up(by(:otto), :clock) == plain.clean_up(by(:otto), :clock)
+    if fault.kind == :timing { continue }
+
+    plain = harboring(fault, seed)
+    logged = Workshop { ..plain, logged: Part.all }
+    expect logged.write_tests(by(:otto), :clock) == plain.write_tests(by(:otto), :clock)
+  }
+}
+
+test "the map, the plan and the suspects are the same without the bugs that nobody knows of" (
+  seed: u32,
+) {
+  set_time_limit(120s)
+  jobs: List<Job> = [:features(none), :tests(none), :cleanup(none), :complaints(none)]
+  _ = players.play_at_random(seed, (before, _, game, _) => {
+    if game.week == before.week { return }
+    real = game.workshop
+    reported = game.market.complaints()
+    known = Workshop {
+      ..real,
+      bugs: real.bugs.filter(bug => bug.fix is not none or reported.has(bug.fault)),
+    }
+
+    inbox = game.complaints()
+    expect screens.map(known) == screens.map(real)
+    expect complaints.all(game.market, known) == inbox
+    expect inbox.all(complaint => complaint.suspects(known) == complaint.suspects(real))
+    for job in jobs {
+      team = Map.of(Programmer.all, who => (who, job))
+      expect planning.plan(team, known, inbox) == planning.plan(team, real, inbox)
+    }
+  })
 }
