@@ -270,6 +270,9 @@ fn Game.carry_out(edit self, duty: Duty) -> Work {
   claim agrees_with(@market.letters, :worked(duty.who, result))
   claim is_recorded(old self, self)
 
+  // A house call brings the disk to its hosts, and to nobody else.
+  claim if result is :visited(hosts) { market.are_just_updated(hosts, old @market, @market) }
+
   stamp = Stamp { week: @week, who: duty.who }
   match duty.task {
     :build(part) => {

@@ -166,3 +166,13 @@ test "a timing fault vanishes from a part where only a later letter saw it" {
     and look.clue == :vanished
   expect game.complaints()[9].status == :vanished
 }
+
+test "a hunch has to name a part with code in it, and is for one week" {
+  var game = with_complaint(false)
+  expect game.assign([:otto], :complaints(Lead { number: 1, hunch: :vans })) fails :not_started(
+    :vans
+  )
+  game.assign([:otto], :complaints(Lead { number: 1, hunch: :calendar }))
+  game.next_week()
+  expect game.tasks()[1] == :investigate(Lead { number: 1 })
+}

@@ -82,6 +82,18 @@ pub spec fn explains_versions(news: [News], before: Market, after: Market) -> Bo
   }
 }
 
+// These bakers run the latest release, and everyone else runs what they ran before.
+pub spec fn are_just_updated(bakers: [Baker], before: Market, after: Market) -> Bool {
+  every baker: Baker {
+    version = after.customers.get(baker)?.version
+    if bakers.has(baker) {
+      version is some(latest) and latest == after.releases.size - 1
+    } else {
+      version == before.customers.get(baker)?.version
+    }
+  }
+}
+
 // Thanks come from someone who had complained of the fault, and ran it, and now doesn't.
 pub spec fn are_thanks_earned(news: [News], before: Market, after: Market) -> Bool {
   every baker: Baker, fault: Fault {
@@ -185,10 +197,12 @@ pub fn Market.pass_week(edit self, week: Int) -> List<News> {
 
 // A programmer installs the latest release for each of these subscribers.
 pub fn Market.visit(edit self, bakers: [Baker]) -> List<News> {
+  claim are_just_updated(bakers, old self, self)
   claim explains_versions(result, old self, self) and are_thanks_earned(result, old self, self)
 
   var news = List<News>()
-  for baker in bakers {
+  for at, baker in bakers {
+    invariant are_just_updated(bakers[..at], old self, self)
     invariant explains_versions(news, old self, self) and are_thanks_earned(news, old self, self)
 
     @install_latest(baker, edit news)

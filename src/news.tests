@@ -69,3 +69,23 @@ test "what the logs are said to show agrees with the letters that had come in" (
     }
   })
 }
+
+test "a fix is said to explain its own complaint, and no other" (seed: u32) {
+  set_time_limit(120s)
+  _ = notebook.follow(seed, (before, notes, _) => {
+    for chore in notes.chores[before.chores.size..] {
+      if chore.text.contains(" took up complaint ") { continue }
+      for fix in chore.text.split_text("FIXED: ").list()[1..] {
+        [fault] = Fault.all.filter(fault => fix.starts_with(fault.cause)) else panic("what's {fix}")
+        letter = notes.letters_about(fault).first()
+        remark = letter.map(first => " That explains complaint {first.number}.") else ""
+        expect fix.trim() == "{fault.cause}.{remark}"
+      }
+    }
+  })
+}
+
+test "the report of a house call names everyone who was visited" {
+  expect account(Game.new(1), :visited([:pym, :gus]), 0)
+    == "called on Mrs. Pym and Gus with a disk, and came home floury."
+}

@@ -136,6 +136,7 @@ fn Notebook.read_sheet(edit self, text: Str) {
   [seen_in] = Part.all.filter(part => text.contains(" my {part.output} {fault.effect}"))
     else panic("no part: {text}")
   expect number_after("(running 0.", text) == @runs[from]
+  expect text.contains("NEW complaint") == @letters_about(fault).is_empty()
   cancels = text.contains("who CANCELS")
   @letters.push(Letter { week: @week, from, number, fault, seen_in, cancels })
 }

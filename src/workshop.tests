@@ -154,6 +154,8 @@ test "a hunch on a later letter's trail is followed down that trail" {
   var workshop = copy start
   later: Trail = [:clock, :network, :money]
   evidence = Evidence { ..first, trails: first.trails + [later] }
+  var unguided = copy start
+  expect unguided.investigate(by(:otto), evidence, none)[0].part == :invoices
   expect workshop.investigate(by(:priya), evidence, :money) == [
     Look { part: :money, clue: :comes_from(:network) },
     Look { part: :network, clue: :comes_from(:clock) },
