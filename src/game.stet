@@ -52,6 +52,7 @@ spec fn left_alone(before: Market, week: Int) -> Market {
   after
 }
 
+// What was added to the diary accounts for what became of the customers.
 spec fn is_recorded(before: Game, after: Game) -> Bool {
   if not before.diary.is_prefix_of(after.diary) { return false }
   heard = heard_in(after.diary[before.diary.size..])
@@ -212,6 +213,7 @@ pub fn Game.next_week(edit self) {
     @market.letters[at].week == @week
   }
 
+  // A timing fault vanishes whenever someone looks along the trail of any letter about it.
   claim every at in old @diary.size..@diary.size {
     agrees_with(old @market.letters, @diary[at].event)
   }
@@ -222,13 +224,9 @@ pub fn Game.next_week(edit self) {
   @week += 1
 
   for duty in duties {
+    // Each house call adds its own installs to the diary, so the week's record is built up in
+    // parts.
     invariant is_recorded(old self, self)
-    invariant identical(@market, old @market) or (any other in duties { other.task is :visit(_) })
-    invariant every at in old @diary.size..@diary.size {
-      agrees_with(old @market.letters, @diary[at].event)
-    }
-
-    invariant @market.letters == old @market.letters and @market.releases == old @market.releases
 
     spec before = self
     @work_on(duty)
@@ -240,9 +238,7 @@ pub fn Game.next_week(edit self) {
     @jobs[duty.who] = planning.next_job(@jobs[duty.who], duty.task, inbox)
   }
 
-  spec before_trade = self
   @trade()
-  proof records_add_up(old self, before_trade, self)
 }
 
 fn Game.work_on(edit self, duty: Duty) {

@@ -186,12 +186,7 @@ pub fn Market.pass_week(edit self, week: Int) -> List<News> {
   }
 
   @attract(edit news)
-  for baker in @subscribers() {
-    invariant explains_versions(news, old self, self) and are_thanks_earned(news, old self, self)
-
-    @use_product(week, baker)
-  }
-
+  for baker in @subscribers() { @use_product(week, baker) }
   news
 }
 

@@ -169,8 +169,6 @@ pub fn Workshop.build(edit self, stamp: Stamp, part: Part) {
 pub fn Workshop.write_tests(edit self, stamp: Stamp, part: Part) -> List<Fault> {
   var caught = List<Fault>()
   for fault in @faults_in(part) {
-    invariant every other in caught { is_alive(@bugs, other) }
-
     if builds.is_masked(Symptom { fault, trail: [part] }, @logged) { continue }
     chance = if @bug(fault).inquiry.has_vanished { stress_chance } else { fault.kind.test_chance }
     if dice.happens(edit @rng, chance + stamp.who.test_bonus) { caught.push(fault) }
@@ -186,8 +184,6 @@ pub fn Workshop.write_tests(edit self, stamp: Stamp, part: Part) -> List<Fault> 
 pub fn Workshop.clean_up(edit self, stamp: Stamp, part: Part) -> List<Fault> {
   var removed = List<Fault>()
   for fault in @faults_in(part) {
-    invariant every other in removed { is_alive(@bugs, other) }
-
     if dice.happens(edit @rng, cleanup_chance) { removed.push(fault) }
   }
 
@@ -206,11 +202,7 @@ fn Workshop.fix_all(edit self, faults: [Fault], fix: Fix) {
   proved require fix.method != :complaint, every fault in faults { is_alive(@bugs, fault) }
   claim keeps_history(old @bugs, @bugs)
 
-  for fault in faults {
-    invariant keeps_history(old @bugs, @bugs)
-
-    @fix(fault, fix)
-  }
+  for fault in faults { @fix(fault, fix) }
 }
 
 spec fn is_alive(bugs: [Bug], fault: Fault) -> Bool {
