@@ -12,7 +12,8 @@ The spec is a short brief, so these were decided without the owner.
 1. Every complaint is about a real fault in the version that its writer runs.
 2. A symptom shows only in the faulty part, or in something that depends on it.
 3. A fix helps nobody until they receive a release that contains it.
-4. Logging hides only timing faults, and never cures one.
+4. Logging hides only timing faults, and never cures one. A timing fault vanishes whenever someone
+   looks along the trail of any letter about it.
 5. The final review tells the story of every bug, and no bug is given away before it's found.
 6. The cash pays for six months of work, nobody works unpaid, and every game ends.
 7. A line that the game refuses changes nothing.
@@ -26,6 +27,8 @@ The spec is a short brief, so these were decided without the owner.
 - A fault is planted at most once in a game. Cleanup and fixes can plant faults too, and cleanup can
   remove one by accident. Every fix is announced.
 - Logging in any part on a symptom's trail hides a timing fault, from customers too once they run it.
+- A customer who installs the fix for a fault that they wrote about sends one postcard, however many
+  faults that release cures.
 - Letters about the same fault are filed under one complaint number, wherever it showed. An
   investigation starts where the first was seen, and picks up the trail of any of them.
 - At most one release is posted each Friday. A customer always installs the latest, and a new

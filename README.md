@@ -38,21 +38,40 @@ mystery, try this:
         perfectly while anyone watches.
 
 ## What's proved
-- Every complaint is about a fault in the release that its writer runs in that week.
-- Its symptom is in the faulty part, or in one that a chain of the map's links leads up to.
-- A release has just the unfixed faults of the parts that are in it. No week's work changes a release
-  that was posted, and posting one doesn't change what anyone runs.
-- A timing fault vanishes whenever someone looks along its trail, and no other fault ever does. No
-  complaint is about a timing fault that logging hid in the writer's release.
-- You start with 26 weeks of wages. A week is worked only if it's paid for, the cash falls every
-  week and is never negative, and you can launch when it runs out.
-- A move that's refused changes nothing.
+The proofs are about the game's records. They stop short of the printed words, which are tested.
+- **Complaints.** Every complaint is about a planted fault in the release that its writer runs in
+  that week. Its symptom is in the faulty part, or in one that a chain of links leads up to.
+- **Releases.** A release has just the finished parts, with just their unfixed faults and their
+  logging. So does 1.0, which has every part unless the cash has run out. A release never changes
+  once it's posted.
+- **Who gets a fix.** A customer's version changes only by installing the latest posted release, and
+  each install is recorded. Posting changes nobody's version, and a house call only its hosts'. In a
+  week with no house call, the studio's work makes no difference to any customer.
+- **Thanks.** A postcard comes only from someone who had complained of that fault, and has just
+  stopped running it.
+- **Timing faults.** A timing fault vanishes whenever an investigation looks along the trail of any
+  letter about it, and no other fault ever does. A part is called innocent just when it's on none of
+  those trails. An investigation finds a fault only in its own part, and never finds a timing fault.
+  No complaint is about a timing fault that logging hid in the writer's release.
+- **Bugs.** A fault is planted at most once. No bug is forgotten, and no fix is undone.
+- **Cash.** You start with 26 weeks of wages. The code changes only in a week that's paid for, the
+  cash falls every week and is never negative, and you can launch when it runs out.
+- **Refusals.** A line that's refused or isn't understood changes nothing, and nor does showing a page.
 
 ## What's only tested
-- That the printed letters match those records. Whole random games are checked against a model.
-- That customers do write, and that fixes which aren't shipped make no difference to them.
-- That logging cures nothing, and that the inbox's suspects always include the guilty part.
-- That no cause is printed before it's fixed, and that the final review tells every bug's story.
+Whole random games are read as a player would read them, by a model in src/notebook.tests.
+- That what's printed matches the records: the map, letters, postcards, weekly reports, inbox,
+  customers, release notes, and the reviewer's counts.
+- That the final review tells every bug's story, and that each of its sentences is true.
+- That customers do write, install and give thanks, and who is due a house call.
+- That a programmer follows the complaint that you named, and that the inbox's suspects always
+  include the guilty part.
+- That logging makes no difference to cleanup's fixes, and hides only timing faults from tests.
+- That no cause is printed before it's fixed, and that a bug nobody knows of leaves no mark on the
+  map, the plan or the inbox.
 - Reading commands, the score, and the balance: scripted players do best by using all four jobs.
 
-Indexes, lookups and sums are checked at run time where they aren't proved.
+## What's checked at run time
+Indexes, lookups and sums, where they aren't proved, and that work starts only on a part that can be
+built or a bug that isn't fixed. A failed check would stop the game. The proofs don't rule that out,
+since they cover the moves that finish.
