@@ -168,6 +168,19 @@ test "a hunch on a later letter's trail is followed down that trail" {
   ]
 }
 
+test "a hunch far up a later trail doesn't cost the search its start near the fault" {
+  var (workshop, _) = mystery(:epoch, 1)
+  evidence = Evidence {
+    fault: :epoch,
+    trails: [[:clock, :network], [:clock, :calendar, :orders, :vans]],
+  }
+
+  expect workshop.investigate(by(:priya), evidence, :vans) == [
+    Look { part: :vans, clue: :comes_from(:orders) },
+    Look { part: :network, clue: :comes_from(:clock) },
+  ]
+}
+
 test "a timing fault vanishes whenever someone investigates, and is still there" {
   (start, evidence) = mystery(:torn_tick, 1)
   var workshop = copy start
