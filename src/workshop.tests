@@ -181,6 +181,33 @@ test "a hunch far up a later trail doesn't cost the search its start near the fa
   ]
 }
 
+// Returns the part in which a search would look next, if the player left it alone.
+fn Workshop.next_stop(self, evidence: Evidence) -> Part {
+  var trial = copy self
+  trial.investigate(by(:otto), evidence, none)[0].part
+}
+
+test "whatever the letters and hunches, a search never moves back up the web" (
+  seed: u32,
+  fault: Fault,
+  hunches: List<Part?>,
+) {
+  var workshop = harboring(fault, seed), rng = random.new(seed)
+  build = Build { parts: Part.all, faults: [fault], logged: [] }
+  trails = List.filled_by(4, _ => {
+    build.provoke(workshop.web, fault, edit rng)?.trail else panic("nothing hides it")
+  })
+
+  evidence = Evidence { fault, trails }
+  for hunch in hunches + Part.all.reversed().map(part => some(part)) {
+    before = workshop.next_stop(evidence)
+    _ = workshop.investigate(by(:otto), evidence, hunch)
+    if workshop.bug(fault).fix is not none { return }
+    after = workshop.next_stop(evidence)
+    expect after == before or not workshop.web.rests_on(after, before)
+  }
+}
+
 test "a timing fault vanishes whenever someone investigates, and is still there" {
   (start, evidence) = mystery(:torn_tick, 1)
   var workshop = copy start
