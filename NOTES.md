@@ -30,7 +30,8 @@ The spec is a short brief, so these were decided without the owner.
 - A customer who installs the fix for a fault that they wrote about sends one postcard, however many
   faults that release cures.
 - Letters about the same fault are filed under one complaint number, wherever it showed. An
-  investigation starts where the first was seen, and picks up the trail of any of them.
+  investigation starts where the first was seen, and picks up the trail of any of them. A hunch
+  never moves it back up the web.
 - At most one release is posted each Friday. A customer always installs the latest, and a new
   customer starts on it.
 - The prototype attracts two customers, and each further part one more. One who cancels never comes

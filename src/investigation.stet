@@ -44,7 +44,7 @@ pub fn Workshop.investigate(
 
   var looks = List<Look>()
   for step in 0..stamp.who.looks {
-    lead = @bug(evidence.fault).inquiry.lead() else evidence.first_sighting()
+    lead = @bug(evidence.fault).inquiry.lead(evidence)
     part = if step == 0 { hunch else lead } else { lead }
     clue = @look_in(part, evidence)
     looks.push(Look { part, clue })
@@ -88,6 +88,9 @@ fn Workshop.read_logs(edit self, part: Part, evidence: Evidence) -> Clue {
 
 fn Evidence.first_sighting(self) -> Part { @trails[0][@trails[0].size - 1] }
 
-// A hunch may be further up than the studio had got, so this is the lowest part that's been reached
-// and not the latest. Lower parts are listed first.
-fn Inquiry.lead(self) -> Part? { Part.all.first_where(part => @traced_to.has(part)) }
+// A hunch may be further up than the search had got, or even than where it starts, so this is the
+// lowest of those parts and not the latest. Lower parts are listed first.
+fn Inquiry.lead(self, evidence: Evidence) -> Part {
+  start = evidence.first_sighting()
+  Part.all[..Int(start)].first_where(part => @traced_to.has(part)) else start
+}
