@@ -60,6 +60,13 @@ test "tests and cleanup go to the named part for a week, and then where they're 
   expect game.tasks() == [:build(:money), :test(:clock), :clean(:storage)]
 }
 
+test "a tester goes on round the parts once each has all its layers of tests" {
+  var game = Game.new(1)
+  game.assign(Programmer.all, :tests(none))
+  game.skip(5)
+  expect game.tasks().has(:test(:recipes))
+}
+
 test "a release holds the finished parts as they were that Friday, and costs postage" {
   var game = Game.new(1)
   game.skip(1)
