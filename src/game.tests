@@ -67,6 +67,27 @@ test "a tester goes on round the parts once each has all its layers of tests" {
   expect game.tasks().has(:test(:recipes))
 }
 
+type Weeks = Int where 0 <= it <= 15
+type Headcount = Int where 1 <= it <= 3
+
+test "however long they test, testers pass over no finished part that has had fewer turns" (
+  seed: u32,
+  head_start: Weeks,
+  testers: Headcount,
+) {
+  var game = Game.new(seed), turns = Map.of(Part.all, part => (part, 0))
+  game.skip(head_start)
+  game.assign(Programmer.all[..testers], :tests(none))
+  while game.can_pay_wages() {
+    tested = game.tasks().filter_map(task => if task is :test(part) { part } else { none })
+    passed_over = Part.all.filter(part => game.workshop.is_finished(part) and not tested.has(part))
+    expect Set.of(tested).size == testers
+    expect tested.all(part => passed_over.all(other => turns[part] <= turns[other]))
+    for part in tested { turns.increment(part) }
+    game.next_week()
+  }
+}
+
 test "a release holds the finished parts as they were that Friday, and costs postage" {
   var game = Game.new(1)
   game.skip(1)
