@@ -80,7 +80,7 @@ fn Workshop.read_logs(edit self, part: Part, evidence: Evidence) -> Clue {
 
   condition = @condition(part)
   lost_chance =
-    condition.mess * lost_chance_per_mess - condition.test_layers * lost_chance_per_test_layer
+    condition.mess * lost_chance_per_mess - condition.test_layers() * lost_chance_per_test_layer
   if dice.happens(edit @rng, lost_chance) { return :got_lost }
   at = trail.find(part) else panic("this trail has the part")
   if at == 0 { :solved } else { :comes_from(trail[at - 1]) }

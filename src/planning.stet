@@ -79,7 +79,7 @@ fn least_crowded_build(workshop: Workshop, taken: [Task]) -> Task? {
 
 fn least_tested(workshop: Workshop, taken: [Task]) -> Task? {
   parts = Part.all.filter(part => workshop.is_finished(part) and not taken.has(:test(part)))
-  :test(try parts.min_by(part => workshop.condition(part).test_layers))
+  :test(try parts.min_by(part => workshop.condition(part).weeks_tested))
 }
 
 fn most_cluttered(workshop: Workshop, taken: [Task]) -> Task? {

@@ -92,7 +92,7 @@ pub fn map(workshop: Workshop) -> Text {
       part.name,
       progress(workshop, part),
       if workshop.is_started(part) { tidiness(condition.mess) } else { "" },
-      "+".repeat(condition.test_layers),
+      "+".repeat(condition.test_layers()),
       if workshop.logged.has(part) { "on" } else { "" },
       product.names(workshop.web.needs(part)),
     ])

@@ -21,7 +21,7 @@ const logging_clutter = 3
 const collateral_chance = 55
 
 // Each week of tests adds a layer, which stops this percentage of the part's new faults.
-pub const max_test_layers = 3
+const max_test_layers = 3
 const guard_chance_per_layer = 30
 
 // The chance that tests catch a timing fault once it has vanished, and the tester knows to stress
@@ -31,7 +31,9 @@ const stress_chance = 75
 // The chance that a cleanup happens to remove each fault in the part.
 const cleanup_chance = 25
 
-pub data Condition { progress: Int = 0, mess: Int = 0, test_layers: Int = 0 }
+pub data Condition { progress: Int = 0, mess: Int = 0, weeks_tested: Int = 0 }
+
+pub fn Condition.test_layers(self) -> Int { min(@weeks_tested, max_test_layers) }
 
 // Who did something to the code, and when.
 pub data Stamp { week: Int, who: Programmer }
@@ -174,8 +176,7 @@ pub fn Workshop.write_tests(edit self, stamp: Stamp, part: Part) -> List<Fault> 
     if dice.happens(edit @rng, chance + stamp.who.test_bonus) { caught.push(fault) }
   }
 
-  edit condition = @conditions[Int(part)]
-  condition.test_layers = min(condition.test_layers + 1, max_test_layers)
+  @conditions[Int(part)].weeks_tested += 1
   @fix_all(caught, Fix { stamp, method: :tests })
   caught
 }
@@ -219,7 +220,7 @@ fn Workshop.fix(edit self, fault: Fault, fix: Fix) {
 
 fn Workshop.risk_slip(edit self, part: Part, chance: Int, origin: Origin) {
   if not dice.happens(edit @rng, chance) { return }
-  if dice.happens(edit @rng, @condition(part).test_layers * guard_chance_per_layer) { return }
+  if dice.happens(edit @rng, @condition(part).test_layers() * guard_chance_per_layer) { return }
   @plant(part, origin)
 }
 

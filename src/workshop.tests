@@ -110,7 +110,7 @@ test "the faults that are reported as fixed are just those that were" (seed: u32
 
 test "cleanup removes the mess, and can plant a fault unless tests stop it" {
   slips = [0, max_test_layers][..].map(layers => frequency(:epoch, (edit workshop) => {
-    workshop.conditions[Int(Part.storage)].test_layers = layers
+    workshop.conditions[Int(Part.storage)].weeks_tested = layers
     _ = workshop.clean_up(by(:mina), :storage)
     expect workshop.condition(:storage).mess == 0
     workshop.bugs.size > 1
