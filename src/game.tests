@@ -146,6 +146,23 @@ test "a complaint is followed until it's fixed, and closed once its writers have
   expect game.assign([:priya], :complaints(Lead { number: 1 })) fails :complaint_closed
 }
 
+test "two who choose for themselves don't both take a disk to the same customer" {
+  var game = Game.new(4870)
+  game.assign([:mina], :cleanup(none))
+  game.skip(1)
+  game.ship()
+  game.assign([:otto], :complaints(none))
+  game.skip(1)
+  game.assign([:mina], :features(none))
+  game.skip(1)
+  game.assign([:mina], :complaints(none))
+  game.skip(2)
+  game.ship()
+  [first, second] = game.complaints() else panic("there are two complaints")
+  expect first.status is :uninstalled([_]) and second.status == first.status
+  expect game.tasks()[..2] == [:visit(1), :idle]
+}
+
 test "nobody returns to a vanished complaint unless they're told to" {
   var game = with_complaint(true)
   game.assign([:priya], :complaints(Lead { number: 1 }))
