@@ -25,6 +25,8 @@ The spec is a short brief, so these were decided without the owner.
   complaint until it's fixed or vanishes. A named test, cleanup or hunch is for one week.
 - A tester who chooses takes the finished part that has had the fewest weeks of tests. Only the first
   three weeks add protection, but later ones can still catch faults.
+- A house call installs the latest release for everyone who wrote that complaint and still runs its
+  fault. A programmer who chooses makes one only for someone whom no colleague is calling on.
 - A programmer whose job has nothing left in it idles, and the plan warns of that beforehand.
 - A fault is planted at most once in a game. Cleanup and fixes can plant faults too, and cleanup can
   remove one by accident. Every fix is announced.

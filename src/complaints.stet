@@ -37,6 +37,11 @@ fn status(market: Market, workshop: Workshop, fault: Fault) -> Status {
   if sufferers.is_empty() { :closed } else { :uninstalled(sufferers) }
 }
 
+// Returns the writers who have yet to install its fix, once that's posted.
+pub fn Complaint.waiting(self) -> List<Baker> {
+  if @status is :uninstalled(bakers) { bakers } else { [] }
+}
+
 // Returns the parts where the letters say that it was seen.
 pub fn Complaint.sightings(self) -> List<Part> {
   Part.all.filter(part => @letters.any(letter => letter.symptom.seen_in() == part))

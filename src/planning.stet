@@ -94,10 +94,12 @@ fn loudest_complaint(inbox: [Complaint], taken: [Task]) -> Task? {
   :investigate(Lead { number: loudest.number })
 }
 
+// One disk has every posted fix, so a customer needs one call, whatever they're waiting for.
 fn house_call(inbox: [Complaint], taken: [Task]) -> Task? {
-  complaint = try inbox.first_where(complaint => {
-    complaint.status is :uninstalled(_) and not taken.has(:visit(complaint.number))
-  })
-
-  :visit(complaint.number)
+  hosts = inbox
+    .filter(complaint => taken.has(:visit(complaint.number)))
+    .flat_map(complaint => complaint.waiting())
+  needed =
+    try inbox.first_where(complaint => complaint.waiting().any(baker => not hosts.has(baker)))
+  :visit(needed.number)
 }
