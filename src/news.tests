@@ -85,6 +85,14 @@ test "a fix is said to explain its own complaint, and no other" (seed: u32) {
   })
 }
 
+test "a tangle that slowed the work is reported, though it's cleaned up later in the week" {
+  var game = Game.new(1)
+  for _ in 0..7 { game.next_week() }
+  game.assign([:priya], :cleanup(:money))
+  game.next_week()
+  expect report(game).contains("Mina worked on orders (22%), cursing the tangle in money.")
+}
+
 test "the report of a house call names everyone who was visited" {
   expect account(Game.new(1), :visited([:pym, :gus]), 0)
     == "called on Mrs. Pym and Gus with a disk, and came home floury."
