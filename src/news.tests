@@ -1,6 +1,7 @@
 // The weekly reports of whole random games, as a player reads them.
 import ./notebook
-import ./product { Part }
+import ./product { Part, Web }
+import ./workshop
 
 test "the reports tell of every install, fix, finished part and piece of logging" (seed: u32) {
   set_time_limit(120s)
@@ -83,6 +84,35 @@ test "a fix is said to explain its own complaint, and no other" (seed: u32) {
       }
     }
   })
+}
+
+test "each report of building gives the progress, and the tangles that slowed it" (seed: u32) {
+  set_time_limit(120s)
+  web = Web.new(seed)
+  var progress = Map.of(Part.all, part => (part, 0))
+  var mess = Map.of(Part.all, part => (part, if workshop.prototype.has(part) { 4 } else { 0 }))
+  (_, notes) = notebook.follow(seed, (_, _, _) => {})
+  for chore in notes.chores {
+    who = chore.who
+    for part in Part.all {
+      if chore.text.contains(" cleaned up {part.name}.") { mess[part] = 0 }
+      if not ["worked on", "finished"].any(verb => chore.text.contains(" {verb} {part.name}")) {
+        continue
+      }
+
+      tangles = web.needs(part).filter(used => mess[used] >= 6)
+      progress[part] += who.pace - tangles.size
+      mess[part] += who.mess
+      percent = progress[part] * 100 / part.effort
+      drag = if tangles == [] { "" } else { ", cursing the tangle in {product.names(tangles)}" }
+      expect chore.text
+        == if percent < 100 {
+          "{who.title} worked on {part.name} ({percent}%){drag}."
+        } else {
+          "{who.title} finished {part.name}! Crumb can now do {part.output}."
+        }
+    }
+  }
 }
 
 test "a tangle that slowed the work is reported, though it's cleaned up later in the week" {
