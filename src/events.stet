@@ -10,7 +10,7 @@ pub type Event = worked(Programmer, Work) | heard(News)
 
 // What came of a programmer's week.
 pub type Work =
-  | built(Part, percent: Int)
+  | built(Part, percent: Int, tangles: List<Part>)
   | finished(Part)
   | tested(Part, caught: List<Fault>)
   | cleaned(Part, removed: List<Fault>)

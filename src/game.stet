@@ -277,7 +277,7 @@ fn Game.carry_out(edit self, duty: Duty) -> Work {
       // allow(slow-guard): it looks at one or two parts, three times a week.
       @workshop.build(stamp, part)
       if @workshop.is_finished(part) { return :finished(part) }
-      :built(part, @workshop.percent_built(part))
+      :built(part, @workshop.percent_built(part), @workshop.tangles_under(part))
     }
     :test(part) => :tested(part, @workshop.write_tests(stamp, part))
     :clean(part) => :cleaned(part, @workshop.clean_up(stamp, part))

@@ -55,16 +55,9 @@ fn gossip(game: Game, heard: [News]) -> Text {
 // `variety` chooses among wordings that mean the same.
 fn account(game: Game, work: Work, variety: Int) -> Text {
   match work {
-    :built(part, percent) => {
-      tangles = game.workshop.tangles_under(part)
-      drag = if tangles.is_empty() {
-        ""
-      } else {
-        ", cursing the tangle in {product.names(tangles)}"
-      }
-
-      "worked on {part.name} ({percent}%){drag}."
-    }
+    :built(part, percent, []) => "worked on {part.name} ({percent}%)."
+    :built(part, percent, tangles) =>
+      "worked on {part.name} ({percent}%), cursing the tangle in {product.names(tangles)}."
     :finished(part) => "finished {part.name}! Crumb can now do {part.output}."
     :tested(part, []) => "wrote tests for {part.name}. They all pass, for what that's worth."
     :tested(part, caught) => "wrote tests for {part.name}, and some failed.{fixes(game, caught)}"
