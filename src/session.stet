@@ -34,6 +34,11 @@ fn Session.obey(edit self, command: Command) -> Text {
   // Looking at a page is free.
   claim command is :assign(_, _) | :plain(:next | :ship) or identical(@game, old @game)
 
+  // The game ends just when the player launches or quits.
+  claim if succeeds {
+    @is_over == (old @is_over or command is :plain(:launch | :quit))
+  }
+
   match command {
     :assign(team, job) => {
       @game.assign(team, job)

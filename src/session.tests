@@ -94,6 +94,7 @@ test "replies are whole lines that fit a terminal, and only a move changes the g
     if not was_move { expect is_unchanged(before, after) }
   })
 
+  expect not session.is_over
   for line in ["letters", "launch"] { expect fits(session.respond(line)) }
   expect fits(Session.new(seed).opening())
 }
