@@ -36,6 +36,17 @@ pub type Game {
   // diary. Thanks in the diary are for a fault that its writer no longer runs.
   claim every pub method { is_recorded(old self, self) }
 
+  // Each new complaint is from this week, and from the version that its writer runs.
+  claim every pub method {
+    market.are_current(@market, old @market.letters.size)
+      and (every at in old @market.letters.size..@market.letters.size {
+        @market.letters[at].week == @week
+      })
+  }
+
+  // No move forgets a bug or undoes a fix, even by replacing the whole workshop.
+  claim every pub method { workshop.keeps_history(old @workshop.bugs, @workshop.bugs) }
+
   // The code changes only in a week whose wages were in the bank, and no move gains cash.
   claim every pub method {
     if @week == old @week {
@@ -207,12 +218,6 @@ pub fn Game.next_week(edit self) {
     identical(@market, left_alone(old @market, @week))
   }
 
-  // The week's complaints come from the versions that their writers run.
-  claim market.are_current(@market, old @market.letters.size)
-  claim every at in old @market.letters.size..@market.letters.size {
-    @market.letters[at].week == @week
-  }
-
   // A timing fault vanishes whenever someone looks along the trail of any letter about it.
   claim every at in old @diary.size..@diary.size {
     agrees_with(old @market.letters, @diary[at].event)
@@ -227,6 +232,7 @@ pub fn Game.next_week(edit self) {
     // Each house call adds its own installs to the diary, so the week's record is built up in
     // parts.
     invariant is_recorded(old self, self)
+    invariant workshop.keeps_history(old @workshop.bugs, @workshop.bugs)
 
     spec before = self
     @work_on(duty)
@@ -243,6 +249,7 @@ pub fn Game.next_week(edit self) {
 
 fn Game.work_on(edit self, duty: Duty) {
   claim is_recorded(old self, self)
+  claim workshop.keeps_history(old @workshop.bugs, @workshop.bugs)
   claim duty.task is :visit(_) or identical(@market, old @market)
   claim every at in old @diary.size..@diary.size { agrees_with(@market.letters, @diary[at].event) }
 
