@@ -82,14 +82,21 @@ pub spec fn explains_versions(news: [News], before: Market, after: Market) -> Bo
   }
 }
 
-// These bakers run the latest release, and everyone else runs what they ran before.
+// These bakers run the latest release, and nothing has changed for anyone else. Their patience
+// is as it was, unless that release has rid them of a fault.
 pub spec fn are_just_updated(bakers: [Baker], before: Market, after: Market) -> Bool {
   every baker: Baker {
-    version = after.customers.get(baker)?.version
+    was = before.customers.get(baker)
+    now = after.customers.get(baker)
     if bakers.has(baker) {
-      version is some(latest) and latest == after.releases.size - 1
+      now?.version is some(latest)
+        and latest == after.releases.size - 1
+        and (now?.patience == was?.patience
+          or (any fault: Fault {
+            is_exposed(before, baker, fault) and not is_exposed(after, baker, fault)
+          }))
     } else {
-      version == before.customers.get(baker)?.version
+      now == was
     }
   }
 }
