@@ -244,6 +244,18 @@ fn Market.use_product(edit self, week: Int, baker: Baker) {
   }
 }
 
+// Whatever is on a disk that a customer hasn't installed, they lose the same patience and write the
+// same letter as if it had never been posted. This is only here to be proved.
+pub fn posting_is_no_help(market: Market, release: Release, week: Int, baker: Baker) -> Bool {
+  claim result
+
+  var without = copy market, posted = copy market
+  posted.post(release)
+  without.use_product(week, baker)
+  posted.use_product(week, baker)
+  posted.customers == without.customers and posted.letters == without.letters
+}
+
 // Returns what goes wrong in a week of using this build, if anything does.
 fn stumble(web: Web, build: Build, edit rng: Rng) -> Symptom? {
   fault = try build.faults.get(rng.below(max(corners, build.faults.size)))

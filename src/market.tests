@@ -62,6 +62,28 @@ test "a posted fix helps only those who have installed it" {
   expect late_letters > 0 and thanks > 0
 }
 
+test "until someone installs it, a disk with every fix is no better than one with none" (
+  seed: u32,
+) {
+  // So few parts attract just one customer, so nobody else's install ends the comparison.
+  parts: List<Part> = [:storage, :clock, :network]
+  faults = Fault.all.filter(fault => parts.has(fault.part))
+  broken = Release { week: 0, build: Build { parts, faults, logged: [] } }
+  var market = Market.new(Web.new(seed), seed)
+  market.post(broken)
+  _ = market.pass(1)
+
+  var mended = copy market
+  market.post(broken)
+  mended.post(Release { ..broken, build: Build { ..broken.build, faults: [] } })
+  for week in 2..20 {
+    news = market.pass_week(week)
+    expect mended.pass_week(week).first() == news.first()
+    if not news.is_empty() { return }
+    expect mended.customers == market.customers and mended.letters == market.letters
+  }
+}
+
 test "a dreadful release drives everyone away for good, each with a last letter" (seed: u32) {
   var market = sold_out(seed)
   market.post(release_with(Fault.all))
