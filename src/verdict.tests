@@ -1,6 +1,7 @@
 import ./notebook
 import ./players { Style }
 import ./reading
+import ./session { Session }
 
 test "the score adds up parts and cash, and takes off bugs and logging" {
   build = Build { parts: Part.all, faults: [:epoch, :torn_tick, :early_save], logged: [:clock] }
@@ -42,6 +43,22 @@ test "the reviewer counts what's on the disk that they were sent" (seed: u32, la
     and review.contains("behind logging {lurking} x -2 ")
   expect review.contains("down by logging {disk.logged.size} x -1 ")
   expect review.contains("SCORE {5 * (added + loyal) - 4 * met - 2 * lurking - disk.logged.size} [")
+}
+
+test "a finished product's review counts the weeks of wages that are left" (
+  seed: u32,
+  launches: Bool,
+) {
+  var session = Session.new(seed), weeks = 1
+  while not session.respond("next").contains("Crumb is built.") { weeks += 1 }
+
+  // To be reviewed after quitting, it has to be posted, and that eats into a week's wages.
+  if not launches { _ = session.respond("ship") }
+  left = 26 - weeks - if launches { 0 } else { 1 }
+  bugs = session.game.workshop.bugs.size
+  review = reading.unwrapped(session.respond(if launches { "launch" } else { "quit" }))
+  expect review.contains("advertising {left} x 1 {left} ")
+  expect review.contains("SCORE {8 * 5 + left - 4 * bugs} [")
 }
 
 fn median_score(style: Style) -> Int {
