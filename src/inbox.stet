@@ -39,6 +39,6 @@ fn outlook(complaint: Complaint, workshop: Workshop) -> Text {
     :unshipped => "Fixed, but that helps nobody until you ship."
     :uninstalled(waiting) =>
       "Fixed and posted, but not installed by {bakers.titles(waiting)}. Assign it for a house call."
-    :closed => "Closed."
+    :closed => panic("a closed complaint isn't listed")
   }
 }

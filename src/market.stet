@@ -280,7 +280,8 @@ fn Market.attract(edit self, edit news: List<News>) {
   if @customers.size >= @releases[latest].build.parts.size - 2 { return }
   if not @customers.is_empty() and not dice.happens(edit @rng, signup_chance) { return }
 
-  baker = @rng.choice(Baker.all.filter(baker => not @customers.has(baker))) else return
+  baker = @rng.choice(Baker.all.filter(baker => not @customers.has(baker)))
+    else panic("there are as many bakers as the whole product attracts")
   @customers[baker] = Customer { version: latest, patience: baker.patience }
   news.push(:joined(baker))
 }
