@@ -6,7 +6,16 @@ The spec is a short brief, so these were decided without the owner.
   customers stretch it, and posting releases shortens it.
 - **How is a bug caught, if it vanishes whenever someone investigates?** Never by investigating.
   Tests can catch it in its own part, when that part has no logging.
-- **Should a game be saved?** The spec doesn't ask for it, so it isn't.
+- **Should a game be saved?** The spec doesn't ask for it, so it isn't. The same seed and lines play
+  it again.
+- **Should a search with no hunch use every letter?** It starts where the first letter saw the fault,
+  even if a later one saw it lower down. That rewards a player who reads the inbox and names a part.
+  It could start at the lowest sighting instead, which would make the game a little easier.
+- **Should a builder move on when a colleague is about to finish their part?** They stay, and lose the
+  week with no warning in the plan. That happens about twice in a game. The plan could warn of it, or
+  send them to another part.
+- **Should `ship` warn when the postage takes the last week's wages?** It doesn't, so shipping with
+  $3,000 to $3,399 makes this the last Friday. It could warn, or refuse.
 
 ## Rules that must always hold
 1. Every complaint is about a real fault in the version that its writer runs.
@@ -21,6 +30,8 @@ The spec is a short brief, so these were decided without the owner.
 ## Other rules that a player would notice
 - A part can be built only when those that it relies on are finished, and a release holds only
   finished parts. Each tangled part directly below one slows the work on it.
+- Within a week Mina works first, then Otto, then Priya, and then the customers use what they have.
+  So a cleanup helps that week's tests or building only if the cleaner goes first.
 - A job stands until it's changed. A programmer stays with a part until it's built, and with a
   complaint until it's fixed or vanishes. A named test, cleanup or hunch is for one week.
 - A tester who chooses takes the finished part that has had the fewest weeks of tests. Only the first

@@ -45,8 +45,11 @@ The proofs are about the game's records. They stop short of the printed words, w
   logging. So does 1.0, which has every part unless the cash has run out. A release never changes
   once it's posted.
 - **Who gets a fix.** A customer's version changes only by installing the latest posted release, and
-  each install is recorded. Posting changes nobody's version, and a house call only its hosts'. In a
-  week with no house call, the studio's work makes no difference to any customer.
+  each install is recorded. Posting changes nothing for any customer, and a house call nothing for
+  anyone but its hosts, who gain patience only if it rids them of a fault. In a week with no house
+  call, the studio's work makes no difference to any customer. When a customer uses the product, a
+  disk that they haven't installed makes no difference to their patience or their letter. That they
+  still get their turn to use it each week is only tested.
 - **Thanks.** A postcard comes only from someone who had complained of that fault, and has just
   stopped running it.
 - **Timing faults.** A timing fault vanishes whenever an investigation looks along the trail of any
@@ -57,6 +60,7 @@ The proofs are about the game's records. They stop short of the printed words, w
 - **Cash.** You start with 26 weeks of wages. The code changes only in a week that's paid for, the
   cash falls every week and is never negative, and you can launch when it runs out.
 - **Refusals.** A line that's refused or isn't understood changes nothing, and nor does showing a page.
+  Of the commands, only `launch` and `quit` end the game. Which command a line means is only tested.
 
 ## What's only tested
 Whole random games are read as a player would read them, by a model in src/notebook.tests.
@@ -64,8 +68,9 @@ Whole random games are read as a player would read them, by a model in src/noteb
   customers, release notes, and the reviewer's counts.
 - That the final review tells every bug's story, and that each of its sentences is true.
 - That customers do write, install and give thanks, and who is due a house call.
-- That a programmer follows the complaint that you named, and that the inbox's suspects always
-  include the guilty part.
+- That a programmer follows the complaint that you named, that a hunch never sends a search back up
+  the web, and that the inbox's suspects always include the guilty part.
+- That programmers who choose for themselves share out their tests, and make no needless house call.
 - That logging makes no difference to cleanup's fixes, and hides only timing faults from tests.
 - That no cause is printed before it's fixed, and that a bug nobody knows of leaves no mark on the
   map, the plan or the inbox.
