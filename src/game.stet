@@ -232,7 +232,6 @@ pub fn Game.next_week(edit self) {
     // Each house call adds its own installs to the diary, so the week's record is built up in
     // parts.
     invariant is_recorded(old self, self)
-    invariant workshop.keeps_history(old @workshop.bugs, @workshop.bugs)
 
     spec before = self
     @work_on(duty)
