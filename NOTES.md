@@ -1,22 +1,5 @@
 # Notes
 
-## Open questions about the spec
-The spec is a short brief, so these were decided without the owner.
-- **Is six months a deadline, or a sum of money?** It's taken as money: 26 weeks of payroll. Paying
-  customers stretch it, and posting releases shortens it.
-- **How is a bug caught, if it vanishes whenever someone investigates?** Never by investigating.
-  Tests can catch it in its own part, when that part has no logging.
-- **Should a game be saved?** The spec doesn't ask for it, so it isn't. The same seed and lines play
-  it again.
-- **Should a search with no hunch use every letter?** It starts where the first letter saw the fault,
-  even if a later one saw it lower down. That rewards a player who reads the inbox and names a part.
-  It could start at the lowest sighting instead, which would make the game a little easier.
-- **Should a builder move on when a colleague is about to finish their part?** They stay, and lose the
-  week with no warning in the plan. That happens about twice in a game. The plan could warn of it, or
-  send them to another part.
-- **Should `ship` warn when the postage takes the last week's wages?** It doesn't, so shipping with
-  $3,000 to $3,399 makes this the last Friday. It could warn, or refuse.
-
 ## Rules that must always hold
 1. Every complaint is about a real fault in the version that its writer runs.
 2. A symptom shows only in the faulty part, or in something that depends on it.
@@ -28,6 +11,9 @@ The spec is a short brief, so these were decided without the owner.
 7. A line that the game refuses changes nothing.
 
 ## Other rules that a player would notice
+- Six months is a sum of money, and not a deadline. Paying customers stretch it, and posting releases
+  shortens it.
+- A game isn't saved. The same seed and lines play it again.
 - A part can be built only when those that it relies on are finished, and a release holds only
   finished parts. Each tangled part directly below one slows the work on it.
 - Within a week Mina works first, then Otto, then Priya, and then the customers use what they have.
@@ -41,12 +27,14 @@ The spec is a short brief, so these were decided without the owner.
 - A programmer whose job has nothing left in it idles, and the plan warns of that beforehand.
 - A fault is planted at most once in a game. Cleanup and fixes can plant faults too, and cleanup can
   remove one by accident. Every fix is announced.
+- Investigating never catches a timing fault. Tests can catch it in its own part, when that part has
+  no logging.
 - Logging in any part on a symptom's trail hides a timing fault, from customers too once they run it.
 - A customer who installs the fix for a fault that they wrote about sends one postcard, however many
   faults that release cures.
-- Letters about the same fault are filed under one complaint number, wherever it showed. An
-  investigation starts where the first was seen, and picks up the trail of any of them. A hunch
-  never moves it back up the web.
+- Letters about the same fault are filed under one complaint number, wherever it showed. A search
+  with no hunch starts where the first letter saw the fault, even if a later one saw it lower down,
+  and picks up the trail of any of them. A hunch never moves it back up the web.
 - At most one release is posted each Friday. A customer always installs the latest, and a new
   customer starts on it.
 - The prototype attracts two customers, and each further part one more. One who cancels never comes
