@@ -152,3 +152,44 @@ test "the pile of letters has just those that came in, under their weeks" (seed:
   expect session.respond("letters")
     == if pile.is_empty() { "Nobody has written yet.\n" } else { pile }
 }
+
+// Plays game 1, and returns the last reply too.
+fn after(lines: [Text]) -> (Session, Text) {
+  var session = Session.new(1), reply = ""
+  for line in lines { reply = session.respond(line) }
+  (session, reply)
+}
+
+fn weeks(count: Int) -> List<Text> { List.filled(count, "next") }
+
+fn shows_plan(reply: Str, mina: Str, otto: Str, priya: Str) -> Bool {
+  reply.ends_with("Next week: Mina {mina}\n           Otto {otto}\n           Priya {priya}\n")
+}
+
+test "the plan warns of builders whose part will be finished, when there's no other" {
+  var (session, plan) = after(weeks(9))
+  expect shows_plan(plan, "builds orders", "has NOTHING TO DO", "has NOTHING TO DO")
+  _ = session.respond("otto tests")
+  report = session.respond("next")
+  expect report.contains("Mina finished orders!") and report.contains("Otto wrote tests")
+  expect report.contains("Priya had nothing to do")
+}
+
+test "a builder whose part will be finished takes another, even if the player named it" {
+  var (session, plan) = after(weeks(12) + each(List<Text>(), ["priya features invoices"]))
+  expect shows_plan(plan, "builds invoices", "builds vans", "builds vans")
+  report = session.respond("next")
+  expect report.contains("Mina finished invoices!")
+  expect report.contains("Otto worked on vans (33%)")
+  expect report.contains("Priya worked on vans (50%)")
+}
+
+test "the plan counts a tangle, and a cleanup of it earlier in the week" {
+  var (session, plan) =
+    after(weeks(8) + ["priya tests", "next", "mina tests", "next", "priya features"])
+  expect session.game.workshop.percent_built(:orders) == 86
+  expect plan.ends_with("Otto builds orders\n           Priya builds orders\n")
+  replanned = session.respond("mina cleanup money")
+  expect shows_plan(replanned, "cleans up money", "builds orders", "has NOTHING TO DO")
+  expect session.respond("next").contains("Otto finished orders!")
+}
