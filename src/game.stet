@@ -103,6 +103,13 @@ spec fn agrees_with(letters: [Letter], event: Event) -> Bool {
   }
 }
 
+// The event is this programmer's week, and if they were to build a part, then they did.
+spec fn honors(duty: Duty, event: Event) -> Bool {
+  :worked(who, work) = event else return false
+  :build(planned) = duty.task else return who == duty.who
+  who == duty.who and work is :built(part, _, _) | :finished(part) and part == planned
+}
+
 // A move that's refused changes nothing.
 pub type Refusal =
   | already_finished(Part)
@@ -216,6 +223,13 @@ pub fn Game.next_week(edit self) {
   // Nor does it make any difference to a customer, unless someone takes them a posted disk.
   claim if succeeds and (every duty in old @plan() { duty.task is not :visit(_) }) {
     identical(@market, left_alone(old @market, @week))
+  }
+
+  // Whoever the plan shows building a part does build it.
+  claim if succeeds {
+    every duty in old @plan() {
+      any at in old @diary.size..@diary.size { honors(duty, @diary[at].event) }
+    }
   }
 
   // A timing fault vanishes whenever someone looks along the trail of any letter about it.

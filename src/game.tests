@@ -1,3 +1,4 @@
+import random { Rng }
 import ./planning { Task }
 
 fn Game.tasks(self) -> List<Task> { @plan().map(duty => duty.task) }
@@ -42,6 +43,51 @@ test "three can share a part, and it's finished only once" {
     :worked(:otto, :not_needed),
     :worked(:priya, :not_needed),
   ]
+}
+
+// Mostly builders, who often share a part, and cleaners, who change the pace.
+fn Game.reassign(edit self, edit rng: Rng) {
+  buildable = Part.all.filter(part => @workshop.can_build(part))
+  tangles = buildable.flat_map(part => @workshop.tangles_under(part))
+  for who in Programmer.all {
+    match rng.below(8) {
+      0 | 1 => @assign([who], :features(rng.choice(buildable)))
+      2 => @assign([who], :features(none))
+      3 => @assign([who], :cleanup(rng.choice(tangles)))
+      4 => @assign([who], :cleanup(none))
+      else => {}
+    }
+  }
+}
+
+test "builders do as the plan says, keep to a part while it lasts, and idle only if none is left" (
+  seed: u32,
+) {
+  var game = Game.new(seed), rng = random.new(seed)
+  while game.can_pay_wages() and not game.workshop.is_complete() {
+    game.reassign(edit rng)
+    friday = copy game
+    game.next_week()
+
+    // The parts that could be built on Friday, less those that the week has finished so far.
+    var left = Part.all.filter(part => friday.workshop.can_build(part))
+    for at, duty in friday.plan() {
+      :features(own) = friday.jobs[duty.who] else continue
+      :worked(who, work) = game.news()[at] else panic("the work comes first in the news")
+      expect who == duty.who
+      if left.is_empty() {
+        expect duty.task == :idle and work == :idled
+        continue
+      }
+
+      expect work is :built(_, _, _) | :finished(_)
+      :built(part, _, _) | :finished(part) = work else panic("it was just checked")
+      expect duty.task == :build(part) and left.has(part)
+      expect game.jobs[who] == :features(part)
+      if own is some(kept) and left.has(kept) { expect part == kept }
+      if work is :finished(_) { left.retain(other => other != part) }
+    }
+  }
 }
 
 test "a part that's finished or blocked can't be assigned" {
