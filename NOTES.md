@@ -9,6 +9,7 @@
 5. The final review tells the story of every bug, and no bug is given away before it's found.
 6. The cash pays for six months of work, nobody works unpaid, and every game ends.
 7. A line that the game refuses changes nothing.
+8. Whoever the plan shows building a part does build it that week.
 
 ## Other rules that a player would notice
 - Six months is a sum of money, and not a deadline. Paying customers stretch it, and posting releases
@@ -20,6 +21,10 @@
   So a cleanup helps that week's tests or building only if the cleaner goes first.
 - A job stands until it's changed. A programmer stays with a part until it's built, and with a
   complaint until it's fixed or vanishes. A named test, cleanup or hunch is for one week.
+- If those who work earlier in the week will finish a builder's part, even one that the player named,
+  the builder takes another and stays with it. It has to be one that can be built as of this Friday,
+  and that they won't find finished. If there's none, they idle. The plan counts everything that sets
+  the pace, including an earlier colleague's cleanup.
 - A tester who chooses takes the finished part that has had the fewest weeks of tests. Only the first
   three weeks add protection, but later ones can still catch faults.
 - A house call installs the latest release for everyone who wrote that complaint and still runs its

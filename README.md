@@ -57,6 +57,8 @@ The proofs are about the game's records. They stop short of the printed words, w
   those trails. An investigation finds a fault only in its own part, and never finds a timing fault.
   No complaint is about a timing fault that logging hid in the writer's release.
 - **Bugs.** A fault is planted at most once. No bug is forgotten, and no fix is undone.
+- **Builders.** Whoever the plan has building a part does build it that week. That a builder is given
+  a part whenever one is left is only tested.
 - **Cash.** You start with 26 weeks of wages. The code changes only in a week that's paid for, the
   cash falls every week and is never negative, and you can launch when it runs out.
 - **Refusals.** A line that's refused or isn't understood changes nothing, and nor does showing a page.
@@ -71,12 +73,14 @@ Whole random games are read as a player would read them, by a model in src/noteb
 - That a programmer follows the complaint that you named, that a hunch never sends a search back up
   the web, and that the inbox's suspects always include the guilty part.
 - That programmers who choose for themselves share out their tests, and make no needless house call.
+- That a builder keeps to a part until it's finished or a colleague is about to finish it, and idles
+  only when there's no other.
 - That logging makes no difference to cleanup's fixes, and hides only timing faults from tests.
 - That no cause is printed before it's fixed, and that a bug nobody knows of leaves no mark on the
   map, the plan or the inbox.
 - Reading commands, the score, and the balance: scripted players do best by using all four jobs.
 
 ## What's checked at run time
-Indexes, lookups and sums, where they aren't proved, and that work starts only on a part that can be
-built or a bug that isn't fixed. A failed check would stop the game. The proofs don't rule that out,
-since they cover the moves that finish.
+Indexes, lookups and sums, where they aren't proved, and that an investigation starts only on a bug
+that isn't fixed. A failed check would stop the game. The proofs don't rule that out, since they
+cover the moves that finish.

@@ -2,6 +2,7 @@
 import ./builds { Build }
 import ./complaints { Complaint }
 import ./events { Entry, Event, Work }
+import ./forecast
 import ./market { Letter, Market, News, Release }
 import ./planning { Duty, Job, Lead }
 import ./product { Part, Web }
@@ -242,13 +243,22 @@ pub fn Game.next_week(edit self) {
   @cash -= payroll
   @week += 1
 
-  for duty in duties {
+  for at, duty in duties {
     // Each house call adds its own installs to the diary, so the week's record is built up in
     // parts.
     invariant is_recorded(old self, self)
 
+    // The week goes as the plan foresaw, so each builder finds their part unfinished.
+    invariant forecast.is_on_course(old @workshop, duties[..at], @workshop)
+    invariant every done in duties[..at] {
+      any entry in old @diary.size..@diary.size { honors(done, @diary[entry].event) }
+    }
+
     spec before = self
+    prove if duty.task is :build(part) { forecast.is_in_store(old @workshop, duties[..at], part) }
+    proof forecast.can_start(old @workshop, duties[..at], @workshop)
     @work_on(duty)
+    proof forecast.stays_on_course(old @workshop, duties, at, before.workshop, @workshop)
     proof records_add_up(old self, before, self)
   }
 
@@ -261,6 +271,9 @@ pub fn Game.next_week(edit self) {
 }
 
 fn Game.work_on(edit self, duty: Duty) {
+  proved require if duty.task is :build(part) { @workshop.can_build(part) }
+  claim @diary.size > old @diary.size and honors(duty, @diary[@diary.size - 1].event)
+  claim forecast.is_effect_of(duty, old @workshop, @workshop)
   claim is_recorded(old self, self)
   claim workshop.keeps_history(old @workshop.bugs, @workshop.bugs)
   claim duty.task is :visit(_) or identical(@market, old @market)
@@ -283,6 +296,9 @@ fn Game.trade(edit self) {
 }
 
 fn Game.carry_out(edit self, duty: Duty) -> Work {
+  proved require if duty.task is :build(part) { @workshop.can_build(part) }
+  claim honors(duty, :worked(duty.who, result))
+  claim forecast.is_effect_of(duty, old @workshop, @workshop)
   claim agrees_with(@market.letters, :worked(duty.who, result))
   claim is_recorded(old self, self)
 
@@ -292,9 +308,6 @@ fn Game.carry_out(edit self, duty: Duty) -> Work {
   stamp = Stamp { week: @week, who: duty.who }
   match duty.task {
     :build(part) => {
-      if @workshop.is_finished(part) { return :not_needed }
-
-      // allow(slow-guard): it looks at one or two parts, three times a week.
       @workshop.build(stamp, part)
       if @workshop.is_finished(part) { return :finished(part) }
       :built(part, @workshop.percent_built(part), @workshop.tangles_under(part))

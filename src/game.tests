@@ -30,18 +30,20 @@ test "programmers keep to their parts, and share one only when there's no other"
     game.next_week()
   }
 
+  // Mina will finish money, which leaves Priya just calendar.
   expect Part.all.filter(part => game.workshop.can_build(part)) == [:money, :calendar]
-  expect game.tasks() == [:build(:money), :build(:calendar), :build(:money)]
+  expect game.tasks() == [:build(:money), :build(:calendar), :build(:calendar)]
 }
 
 test "three can share a part, and it's finished only once" {
   var game = Game.new(1)
   game.assign(Programmer.all, :features(:money))
+  expect game.tasks() == List.filled(3, Task.build(:money))
   game.skip(2)
   expect game.news() == [
     :worked(:mina, :finished(:money)),
-    :worked(:otto, :not_needed),
-    :worked(:priya, :not_needed),
+    :worked(:otto, :built(:accounts, 18, [])),
+    :worked(:priya, :built(:calendar, 25, [])),
   ]
 }
 

@@ -1,6 +1,7 @@
 // Turns each programmer's standing job into a task for the coming week. It goes only by what the
 // player can see, and never by a hidden fault.
 import ./complaints { Complaint }
+import ./forecast
 import ./product { Part }
 import ./team { Programmer }
 import ./workshop { Workshop }
@@ -21,12 +22,19 @@ pub type Task =
 
 pub data Duty { who: Programmer, task: Task }
 
-// Returns a duty for each programmer. Those who choose for themselves keep out of the others' way.
+// Returns a duty for each programmer, in the order that they work. Those who choose for themselves
+// keep out of the others' way.
 pub fn plan(jobs: Map<Programmer, Job>, workshop: Workshop, inbox: [Complaint]) -> List<Duty> {
-  var taken = jobs.values().filter_map(job => named_task(job, workshop, inbox))
+  // Nobody is sent to build a part that's blocked on Friday, or that they'd find finished.
+  claim every at, duty in result {
+    if duty.task is :build(part) { forecast.is_in_store(workshop, result[..at], part) }
+  }
+
+  var taken = jobs.values().filter_map(job => named_task(job, workshop, inbox, []))
   var duties = List<Duty>()
   for who, job in jobs {
-    task = named_task(job, workshop, inbox) else chosen_task(job, workshop, inbox, taken)
+    task =
+      named_task(job, workshop, inbox, duties) else chosen_task(job, workshop, inbox, duties, taken)
     taken.push(task)
     duties.push(Duty { who, task })
   }
@@ -48,9 +56,9 @@ pub fn next_job(job: Job, task: Task, inbox: [Complaint]) -> Job {
   }
 }
 
-fn named_task(job: Job, workshop: Workshop, inbox: [Complaint]) -> Task? {
+fn named_task(job: Job, workshop: Workshop, inbox: [Complaint], earlier: [Duty]) -> Task? {
   match job {
-    :features(some(part)) if workshop.can_build(part) => :build(part)
+    :features(some(part)) if forecast.is_left_to_build(workshop, earlier, part) => :build(part)
     :tests(some(part)) => :test(part)
     :cleanup(some(part)) => :clean(part)
     :complaints(some(lead)) if inbox[lead.number - 1].status is :uninstalled(_) =>
@@ -60,9 +68,15 @@ fn named_task(job: Job, workshop: Workshop, inbox: [Complaint]) -> Task? {
   }
 }
 
-fn chosen_task(job: Job, workshop: Workshop, inbox: [Complaint], taken: [Task]) -> Task {
+fn chosen_task(
+  job: Job,
+  workshop: Workshop,
+  inbox: [Complaint],
+  earlier: [Duty],
+  taken: [Task],
+) -> Task {
   choice = match job {
-    :features(_) => least_crowded_build(workshop, taken)
+    :features(_) => least_crowded_build(workshop, earlier, taken)
     :tests(_) => least_tested(workshop, taken)
     :cleanup(_) => most_cluttered(workshop, taken)
     :complaints(_) => loudest_complaint(inbox, taken) else house_call(inbox, taken)
@@ -72,8 +86,8 @@ fn chosen_task(job: Job, workshop: Workshop, inbox: [Complaint], taken: [Task]) 
 }
 
 // Several may share a part, but only if there's nothing else to build.
-fn least_crowded_build(workshop: Workshop, taken: [Task]) -> Task? {
-  parts = Part.all.filter(part => workshop.can_build(part))
+fn least_crowded_build(workshop: Workshop, earlier: [Duty], taken: [Task]) -> Task? {
+  parts = Part.all.filter(part => forecast.is_left_to_build(workshop, earlier, part))
   :build(try parts.min_by(part => taken.count(task => task == :build(part))))
 }
 

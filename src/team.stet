@@ -1,3 +1,5 @@
+import ./product { Part }
+
 // `pace` is the effort that they add to a part in a week, and `mess` is what they leave behind.
 // `slip_chance` is how often such a week plants a fault in tidy code, and `test_bonus` adds to
 // their chance of catching one with tests. Chances are percentages. `looks` is the number of parts
@@ -8,6 +10,9 @@ pub table Programmer | title: Str | pace: Int | mess: Int | slip_chance: Int | t
   otto  | "Otto"  | 3 | 0 | 20 | 20 | 1
   priya | "Priya" | 4 | 1 | 35 | 0  | 2
 }
+
+// Each tangled part below the one that they build takes from their pace.
+pub fn Programmer.pace_over(self, tangles: [Part]) -> Int { @pace - tangles.size }
 
 pub table manner(who: Programmer) -> Str {
   :mina  => "builds fast and breaks things"

@@ -152,7 +152,7 @@ pub fn Workshop.snapshot(self) -> Build {
 
 // Spends a week on a part's features.
 pub fn Workshop.build(edit self, stamp: Stamp, part: Part) {
-  require @can_build(part)
+  proved require @can_build(part)
 
   who = stamp.who
   mess = @condition(part).mess + @web.needs(part).sum(used => @condition(used).mess)
@@ -161,7 +161,7 @@ pub fn Workshop.build(edit self, stamp: Stamp, part: Part) {
   victim = if is_collateral { below[@rng.below(below.size)] } else { part }
   @risk_slip(victim, who.slip_chance + mess * slip_chance_per_mess, :building(stamp, part))
 
-  pace = who.pace - @tangles_under(part).size
+  pace = who.pace_over(@tangles_under(part))
   edit condition = @conditions[Int(part)]
   condition.progress = min(condition.progress + pace, part.effort)
   condition.mess += who.mess

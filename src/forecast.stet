@@ -1,0 +1,135 @@
+// Foresees on Friday how far next week's builders will get. No dice decide that.
+import ./planning { Duty }
+import ./product { Part }
+import ./workshop { Workshop, tangled_mess }
+
+// Says whether the part can be built as of this Friday, and the earlier duties won't finish it.
+pub fn is_left_to_build(friday: Workshop, earlier: [Duty], part: Part) -> Bool {
+  claim result == is_in_store(friday, earlier, part)
+
+  if not friday.can_build(part) { return false }
+  var progress = friday.condition(part).progress, tangles = friday.tangles_under(part)
+  for at, duty in earlier {
+    invariant progress == progress_after(friday, earlier[..at], part)
+    invariant tangles == tangles_after(friday, earlier[..at], part)
+
+    if duty.task == :build(part) { progress += duty.who.pace_over(tangles) }
+    if duty.task is :clean(cleaned) { tangles.retain(tangle => tangle != cleaned) }
+  }
+
+  progress < part.effort
+}
+
+// The rest is for the proof that the week bears this out.
+pub spec fn is_in_store(friday: Workshop, earlier: [Duty], part: Part) -> Bool {
+  friday.can_build(part) and progress_after(friday, earlier, part) < part.effort
+}
+
+spec fn progress_after(friday: Workshop, done: [Duty], part: Part) -> Int {
+  last = done.last() else return friday.condition(part).progress
+  earlier = done[..done.size - 1]
+  gain = if last.task == :build(part) {
+    last.who.pace - tangles_after(friday, earlier, part).size
+  } else {
+    0
+  }
+
+  progress_after(friday, earlier, part) + gain
+}
+
+spec fn tangles_after(friday: Workshop, done: [Duty], part: Part) -> [Part] {
+  last = done.last() else return friday.tangles_under(part)
+  tangles = tangles_after(friday, done[..done.size - 1], part)
+  if last.task is :clean(cleaned) { tangles.filter(tangle => tangle != cleaned) } else { tangles }
+}
+
+// A week on this duty changes no part's progress but the one that's built, and no part's mess but
+// the one that's built or cleaned.
+pub spec fn is_effect_of(duty: Duty, before: Workshop, after: Workshop) -> Bool {
+  after.web == before.web and every part: Part {
+    was = before.condition(part)
+    now = after.condition(part)
+    if duty.task == :build(part) {
+      now.progress <= was.progress + duty.who.pace - before.tangles_under(part).size
+    } else {
+      now.progress == was.progress
+        and now.mess == if duty.task == :clean(part) { 0 } else { was.mess }
+    }
+  }
+}
+
+// The duties that are done have left the workshop no further on than was foreseen.
+pub spec fn is_on_course(friday: Workshop, done: [Duty], now: Workshop) -> Bool {
+  now.web == friday.web
+    and (every part: Part {
+      if friday.is_finished(part) { now.is_finished(part) }
+    })
+    and (every part: Part {
+      if friday.can_build(part) {
+        now.condition(part).progress <= progress_after(friday, done, part)
+          and now.tangles_under(part) == tangles_after(friday, done, part)
+      }
+    })
+}
+
+pub proof fn can_start(friday: Workshop, done: [Duty], now: Workshop) {
+  require is_on_course(friday, done, now)
+  claim every part: Part {
+    if is_in_store(friday, done, part) { now.can_build(part) }
+  }
+}
+
+proof fn tangles_change(duty: Duty, before: Workshop, after: Workshop, part: Part) {
+  require is_effect_of(duty, before, after)
+  require if duty.task is :build(built) { not before.web.needs(part).has(built) }
+  claim after.tangles_under(part)
+    == if duty.task is :clean(cleaned) {
+      before.tangles_under(part).filter(tangle => tangle != cleaned)
+    } else {
+      before.tangles_under(part)
+    }
+
+  if duty.task is :clean(cleaned) {
+    filter_same(
+      before.web.needs(part),
+      used => after.condition(used).mess >= tangled_mess,
+      used => before.condition(used).mess >= tangled_mess and used != cleaned,
+    )
+    filter_twice(
+      before.web.needs(part),
+      used => before.condition(used).mess >= tangled_mess,
+      tangle => tangle != cleaned,
+    )
+  } else {
+    filter_same(
+      before.web.needs(part),
+      used => after.condition(used).mess >= tangled_mess,
+      used => before.condition(used).mess >= tangled_mess,
+    )
+  }
+}
+
+proof fn filter_twice(parts: [Part], first: fn(Part) -> Bool, second: fn(Part) -> Bool) {
+  claim parts.filter(first).filter(second) == parts.filter(part => first(part) and second(part))
+}
+
+pub proof fn stays_on_course(
+  friday: Workshop,
+  duties: [Duty],
+  at: Size,
+  before: Workshop,
+  after: Workshop,
+) {
+  require at < duties.size
+  require is_on_course(friday, duties[..at], before) and is_effect_of(duties[at], before, after)
+  require if duties[at].task is :build(part) { friday.can_build(part) }
+  claim is_on_course(friday, duties[..at + 1], after)
+
+  prove every part: Part {
+    if friday.can_build(part) {
+      after.tangles_under(part) == tangles_after(friday, duties[..at + 1], part)
+    }
+  } by {
+    tangles_change(duties[at], before, after, part)
+  }
+}
