@@ -193,3 +193,21 @@ test "the plan counts a tangle, and a cleanup of it earlier in the week" {
   expect shows_plan(replanned, "cleans up money", "builds orders", "has NOTHING TO DO")
   expect session.respond("next").contains("Otto finished orders!")
 }
+
+test "stamps that would take the last week's wages are refused" {
+  var (session, _) = after(["all tests"] + weeks(25))
+  expect session.game.cash == 3000
+  expect session.respond("ship") == "The stamps would leave too little for next week's wages.\n"
+  expect session.respond("releases") == "You haven't shipped anything.\n"
+  expect session.respond("next").contains("== Friday of week 26 ==")
+}
+
+test "stamps that leave just the wages are sold, but not twice in a Friday" {
+  var (session, _) = after(["all tests"] + weeks(19) + ["ship", "next", "ship"] + weeks(5))
+  expect session.game.cash == 3400
+  expect session.respond("ship").contains("== Crumb 0.3: release notes")
+  expect session.game.cash == 3000
+  expect session.respond("ship")
+    == "You've shipped once this Friday, and the post office has closed.\n"
+  expect session.respond("next").contains("== Friday of week 26 ==")
+}
