@@ -57,6 +57,11 @@ pub type Game {
     }
   }
 
+  // Only working a week can leave too little to pay for the next.
+  claim every pub method {
+    if @week == old @week and old @cash >= payroll { @cash >= payroll }
+  }
+
 // What the customers would make of a week if the studio were shut.
 spec fn left_alone(before: Market, week: Int) -> Market {
   var after = copy before
