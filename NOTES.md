@@ -10,6 +10,7 @@
 6. The cash pays for six months of work, nobody works unpaid, and every game ends.
 7. A line that the game refuses changes nothing.
 8. Whoever the plan shows building a part does build it that week.
+9. A player who can pay for next week before `ship` still can after it.
 
 ## Other rules that a player would notice
 - Six months is a sum of money, and not a deadline. Paying customers stretch it, and posting releases
@@ -42,6 +43,8 @@
   and picks up the trail of any of them. A hunch never moves it back up the web.
 - At most one release is posted each Friday. A customer always installs the latest, and a new
   customer starts on it.
+- `ship` is refused with $3,000 to $3,399, but not once the wages are out of reach anyway. If a release
+  was posted already that Friday, that refusal comes first.
 - The prototype attracts two customers, and each further part one more. One who cancels never comes
   back, and isn't replaced.
 - `launch` is free, and needs a finished product unless the cash has run out. After `quit`, or the

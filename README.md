@@ -20,7 +20,7 @@ Each Friday, give out jobs, perhaps `ship`, and type `next`. WHO is `mina`, `ott
 | `WHO complaints [N]` | Follows a complaint down the web, adding logging. If the fix is posted already, installs it in person. |
 | `WHO complaint N in PART` | Looks straight in the part that you suspect. |
 | `next` | Works a week, for $3,000. Each customer pays $120. |
-| `ship` | Posts a release, for $400. Customers install it when they get round to it. |
+| `ship` | Posts a release, for $400, unless that would take next week's wages. Customers install it when they get round to it. |
 | `launch`, `quit` | Ends the game, with every bug's life story and a score. |
 | `map`, `inbox`, `letters`, `customers`, `releases`, `status`, `help` | Show things, for free. |
 
@@ -60,7 +60,8 @@ The proofs are about the game's records. They stop short of the printed words, w
 - **Builders.** Whoever the plan has building a part does build it that week. That a builder is given
   a part whenever one is left is only tested.
 - **Cash.** You start with 26 weeks of wages. The code changes only in a week that's paid for, the
-  cash falls every week and is never negative, and you can launch when it runs out.
+  cash falls every week and is never negative, and you can launch when it runs out. If you can pay
+  for next week before `ship`, you still can after it.
 - **Refusals.** A line that's refused or isn't understood changes nothing, and nor does showing a page.
   Of the commands, only `launch` and `quit` end the game. Which command a line means is only tested.
 

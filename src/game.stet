@@ -126,6 +126,7 @@ pub type Refusal =
   | complaint_closed
   | no_cash_for_payroll
   | no_cash_for_postage
+  | postage_takes_wages
   | already_shipped
   | unfinished
 
@@ -182,7 +183,9 @@ fn Game.objection_to(self, lead: Lead) -> Refusal? {
 // Posts a disk to every customer. Nobody has it yet when this returns.
 pub fn Game.ship(edit self) {
   claim if fails { identical(self, old self) }
-  claim succeeds == (old @cash >= postage and (old @market.releases).last()?.week != old @week)
+  claim succeeds
+    == ((postage <= old @cash < payroll or old @cash >= payroll + postage)
+      and (old @market.releases).last()?.week != old @week)
   claim if succeeds {
     @market.releases.last() is some(release)
       and @market.releases == old @market.releases + [release]
@@ -197,6 +200,7 @@ pub fn Game.ship(edit self) {
 
   if @market.releases.last()?.week == @week { fail Refusal.already_shipped }
   if @cash < postage { fail Refusal.no_cash_for_postage }
+  if @can_pay_wages() and @cash - postage < payroll { fail Refusal.postage_takes_wages }
   @cash -= postage
   @market.post(Release { week: @week, build: @workshop.snapshot() })
 }

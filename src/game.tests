@@ -158,6 +158,15 @@ test "postage can't be paid from an empty account" {
   expect game.ship() fails :no_cash_for_postage
 }
 
+test "postage is refused just when it would take the last week's wages" {
+  var game = Game.new(1)
+  game.cash = each(3000, 3399)
+  expect game.ship() fails :postage_takes_wages
+  game.cash = each(400, 2999, 3400)
+  game.ship()
+  expect game.market.releases.size == 1
+}
+
 // Returns a game whose first complaint has this kind of fault behind it.
 fn with_complaint(is_timing: Bool) -> Game {
   for seed in 0..100 {

@@ -139,6 +139,7 @@ pub fn refusal(reason: Refusal) -> Text {
     :no_cash_for_payroll => `You can't pay for another week. Type "launch".`
     :unfinished => `Crumb isn't finished. You can "ship" what there is, or "quit".`
     :no_cash_for_postage => "You can't afford the stamps."
+    :postage_takes_wages => "The stamps would leave too little for next week's wages."
     :already_shipped => "You've shipped once this Friday, and the post office has closed."
   })
 }
