@@ -1,5 +1,6 @@
 // These tests run the real main on a simulated machine.
 import server/scenarios { run_command }
+import ./reading { unwrapped }
 
 fn with_game(scene: fn()) { scenarios.run(main, autostart: false, scene) }
 
@@ -47,5 +48,40 @@ test "a bad seed is refused" with scenarios {
   with_game(() => {
     result = run_command(each("--seed -1", "--seed 4294967296", "--seed x"))
     expect result.exit_code == 2 and result.stdout == ""
+  })
+}
+
+const two_releases: Text = "ship\n" + "next\n".repeat(5) + "ship\nnext\nnext\n"
+
+// Returns the life stories in a game's output, in order.
+fn stories(output: Str) -> List<Text> {
+  output.split_text("\n\n")
+    .filter(block => block.starts_with("Bug "))
+    .map(block => unwrapped(block))
+}
+
+test "after quitting, a bug in the last release is said to be alive in it" with scenarios {
+  with_game(() => {
+    output = run_command("--seed 1", input: two_releases + "quit\n").stdout
+    lives = stories(output)
+    expect lives.size == 19
+    for at, story in lives {
+      if at + 1 is 14 | 16..=19 {
+        expect story.ends_with("It's still ALIVE, on a hard disk above the laundry.")
+      } else {
+        expect story.ends_with("It's ALIVE in 0.2.")
+      }
+    }
+
+    expect unwrapped(output).contains("SCORE -21 [")
+    expect run_command("--seed 1", input: two_releases).stdout == output
+  })
+}
+
+test "after quitting, a bug that the last release hides is said to be asleep" with scenarios {
+  with_game(() => {
+    moves = two_releases + "priya complaint 2\nnext\nship\nquit\n"
+    expect stories(run_command("--seed 1", input: moves).stdout)[7]
+      .ends_with("It's ALIVE in 0.3, asleep under the logging.")
   })
 }
