@@ -46,7 +46,8 @@ test "every life story agrees with what was printed during the game" (seed: u32,
 
   var session = copy played
   review = session.respond(if launches { "launch" } else { "quit" })
-  launched: Build? = if launches { notes.disk(played.game) } else { none }
+  sent: Build? = if launches { notes.disk(played.game) } else { notes.disks.last() }
+  version = if launches { "1.0" } else { "0.{notes.disks.size}" }
   faults = birth_weeks.keys()
   fixed = faults.count(fault => notes.fix_of(fault) is not none)
   unheard = faults.count(fault => notes.fix_of(fault) is none and notes.letters_about(fault) == [])
@@ -64,9 +65,15 @@ test "every life story agrees with what was printed during the game" (seed: u32,
     sentences = expected_travels(notes, fault)
       + expected_letters(notes, played.game, fault)
       + expected_searches(notes, fault)
-      + expected_end(notes, fault, launched)
+      + expected_end(notes, fault, sent, version)
     expect life == sentences.join(" ")
   }
+
+  // The stories and the reviewer agree on how many bugs were on the disk.
+  if sent is none { return }
+  text = unwrapped(review)
+  expect text.contains("ran into {text.count("ALIVE in {version}.")} x ")
+  expect text.contains("lurking behind logging {text.count("ALIVE in {version}, asleep")} x ")
 }
 
 // Returns the ways in which that week's work could have planted the fault.
@@ -144,15 +151,15 @@ fn expected_searches(notes: Notebook, fault: Fault) -> List<Text> {
   sentences
 }
 
-fn expected_end(notes: Notebook, fault: Fault, launched: Build?) -> List<Text> {
+fn expected_end(notes: Notebook, fault: Fault, sent: Build?, version: Str) -> List<Text> {
   fix = notes.fix_of(fault) else {
-    if launched is some(disk) and disk.faults.has(fault) {
+    if sent is some(disk) and disk.faults.has(fault) {
       is_asleep = fault.kind == :timing and disk.logged.has(fault.part)
       return [
         if is_asleep {
-          "It's ALIVE in 1.0, asleep under the logging."
+          "It's ALIVE in {version}, asleep under the logging."
         } else {
-          "It's ALIVE in 1.0."
+          "It's ALIVE in {version}."
         },
       ]
     }
