@@ -49,4 +49,6 @@
   back, and isn't replaced.
 - `launch` is free, and needs a finished product unless the cash has run out. After `quit`, or the
   end of the input, the reviewer gets the last release that was posted, and not the studio's copy.
+- An unfixed bug's story says that it's alive in the version that the reviewer got, and asleep if that
+  version's logging hides it. Any other is on a hard disk above the laundry.
 - An unfinished product gets two stars at most, and no points for leftover cash.

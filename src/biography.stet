@@ -1,15 +1,16 @@
 // The part of the final review that tells each bug's life story.
 import ./bakers
-import ./builds { Build, Symptom }
+import ./builds { Symptom }
 import ./faults { Fault }
 import ./game { Game }
 import ./product
 import ./prose { heading, paragraph }
 import ./release_notes { version_name }
+import ./verdict { ReviewCopy }
 import ./workshop { Bug, Method }
 
-// `launched` is version 1.0, if there was one.
-pub fn page(game: Game, launched: Build?) -> Text {
+// `sent` is none if nothing was ever released.
+pub fn page(game: Game, sent: ReviewCopy?) -> Text {
   bugs = game.workshop.bugs
   unheard = bugs.count(bug => bug.fix is none and game.market.complaint_number(bug.fault) is none)
   var page = heading("The lives of the bugs")
@@ -21,7 +22,7 @@ pub fn page(game: Game, launched: Build?) -> Text {
   )
   for at, bug in bugs {
     page.add("\n" + paragraph(title(bug), "Bug {at + 1}: ", "  "))
-    page.add(paragraph(story(game, bug, launched), "  ", "  "))
+    page.add(paragraph(story(game, bug, sent), "  ", "  "))
   }
 
   page
@@ -29,13 +30,13 @@ pub fn page(game: Game, launched: Build?) -> Text {
 
 fn title(bug: Bug) -> Text { "in {bug.fault.part.name}, {bug.fault.cause}." }
 
-fn story(game: Game, bug: Bug, launched: Build?) -> Text {
+fn story(game: Game, bug: Bug, sent: ReviewCopy?) -> Text {
   fault = bug.fault
   sentences = [birth(game, bug)][..]
     + travels(game, fault)
     + notoriety(game, fault)
     + pursuit(game, fault)
-    + [fate(bug, launched)]
+    + [fate(bug, sent)]
     + afterlife(game, bug)
   sentences.join(" ")
 }
@@ -125,13 +126,14 @@ table cause_of_death(method: Method) -> Str {
   :complaint => "tracked it down"
 }
 
-fn fate(bug: Bug, launched: Build?) -> Text {
+fn fate(bug: Bug, sent: ReviewCopy?) -> Text {
   if bug.fix is some(fix) {
     return "{fix.stamp.who.title} {cause_of_death(fix.method)} in week {fix.stamp.week}."
   }
 
-  if launched is some(build) and build.faults.has(bug.fault) {
-    return "It's ALIVE in 1.0{if build.hides(bug.fault) { ", asleep under the logging" } else { "" }}."
+  if sent is some(disk) and disk.build.faults.has(bug.fault) {
+    state = if disk.build.hides(bug.fault) { ", asleep under the logging" } else { "" }
+    return "It's ALIVE in {disk.version}{state}."
   }
 
   "It's still ALIVE, on a hard disk above the laundry."

@@ -1,3 +1,4 @@
+import ./builds { Build }
 import ./notebook { Notebook }
 import ./planning { Lead }
 import ./product { Part }
@@ -8,7 +9,8 @@ test "a story tells of a birth, and of a death or survival" {
   game = Game.new(1)
   bug = Bug { fault: :torn_tick, origin: :building(Stamp { week: 2, who: :mina }, :ovens) }
   opening = "A timing fault, born in week 2, when Mina bent the code to fit ovens. Nobody ever wrote about it."
-  launched = Build { parts: [:clock], faults: [:torn_tick], logged: [:clock] }
+  build = Build { parts: [:clock], faults: [:torn_tick], logged: [:clock] }
+  launched = ReviewCopy { build, version: "1.0" }
   expect story(game, bug, launched) == "{opening} It's ALIVE in 1.0, asleep under the logging."
   expect story(game, bug, none) == "{opening} It's still ALIVE, on a hard disk above the laundry."
   fix = Fix { stamp: Stamp { week: 5, who: :otto }, method: :tests }
@@ -69,11 +71,15 @@ test "every life story agrees with what was printed during the game" (seed: u32,
     expect life == sentences.join(" ")
   }
 
-  // The stories and the reviewer agree on how many bugs were on the disk.
-  if sent is none { return }
+  // The reviewer counts the bugs that are said to be alive on the disk, and any that were fixed
+  // after it was posted.
+  disk = sent else return
+  too_late = disk.faults.filter(fault => notes.fix_of(fault) is not none)
+  masked = too_late.count(fault => fault.kind == :timing and disk.logged.has(fault.part))
   text = unwrapped(review)
-  expect text.contains("ran into {text.count("ALIVE in {version}.")} x ")
-  expect text.contains("lurking behind logging {text.count("ALIVE in {version}, asleep")} x ")
+  awake = text.count("ALIVE in {version}.") + too_late.size - masked
+  asleep = text.count("ALIVE in {version}, asleep") + masked
+  expect text.contains("ran into {awake} x ") and text.contains("behind logging {asleep} x ")
 }
 
 // Returns the ways in which that week's work could have planted the fault.

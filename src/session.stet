@@ -9,7 +9,7 @@ import ./product { Part }
 import ./prose
 import ./release_notes
 import ./screens
-import ./verdict
+import ./verdict { ReviewCopy }
 
 pub type Session { pub readonly game: Game, pub readonly is_over: Bool = false }
 
@@ -55,7 +55,7 @@ fn Session.obey(edit self, command: Command) -> Text {
     :plain(:launch) => {
       build = @game.launch()
       @is_over = true
-      biography.page(@game, build) + verdict.page(@game, build, "1.0")
+      @review(ReviewCopy { build, version: "1.0" })
     }
     :plain(:status) => screens.status(@game)
     :plain(:map) => screens.map(@game.workshop)
@@ -71,10 +71,15 @@ fn Session.obey(edit self, command: Command) -> Text {
 // With no 1.0, the reviewer makes do with the last release that was posted.
 pub fn Session.quit(edit self) -> Text {
   @is_over = true
-  lives = biography.page(@game, none)
   releases = @game.market.releases
-  last = releases.last() else return lives + "\nYou hand in the keys. Crumb is never released.\n"
-  lives + verdict.page(@game, last.build, release_notes.version_name(releases.size - 1))
+  last = releases.last()
+    else return biography.page(@game, none) + "\nYou hand in the keys. Crumb is never released.\n"
+
+  @review(ReviewCopy { build: last.build, version: release_notes.version_name(releases.size - 1) })
+}
+
+fn Session.review(self, sent: ReviewCopy) -> Text {
+  biography.page(@game, sent) + verdict.page(@game, sent)
 }
 
 fn advice(mistake: Mistake) -> Text {

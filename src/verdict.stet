@@ -6,6 +6,9 @@ import ./product { Part }
 import ./prose { heading, paragraph }
 import ./workshop
 
+// What the reviewer was sent, and its name.
+pub data ReviewCopy { build: Build, version: Text }
+
 table Item   | label: Str                                    | points: Int {
   part       | "Parts added to the prototype"                | 5
   customer   | "Customers who stayed"                        | 5
@@ -49,8 +52,8 @@ table quote(stars: Int) -> Str {
   else => "\"The disk makes a serviceable coaster.\" The laundry expands upstairs."
 }
 
-// `build` is what the reviewer was sent, and `version` is its name.
-pub fn page(game: Game, build: Build, version: Str) -> Text {
+pub fn page(game: Game, sent: ReviewCopy) -> Text {
+  build = sent.build
   var rows = List<List<Text>>()
   for item in Item.all {
     amount = count(item, game, build)
@@ -61,7 +64,7 @@ pub fn page(game: Game, build: Build, version: Str) -> Text {
   rows.push(["  SCORE", "", "", "{total}"])
   rating = stars(total, is_complete(build))
   caveat = if is_complete(build) { "" } else { " (an unfinished product gets two at most)" }
-  heading("Byte & Batter reviews Crumb {version}")
+  heading("Byte & Batter reviews Crumb {sent.version}")
     + unicode.format_table(rows, [:left, :right, :right, :right])
     + "\n  [{"*".repeat(rating).pad_end(5)}] {rating.with_noun("star", "stars")} out of 5{caveat}\n"
     + paragraph(quote(rating), "  ", "  ")
