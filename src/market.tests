@@ -84,6 +84,22 @@ test "until someone installs it, a disk with every fix is no better than one wit
   }
 }
 
+test "until someone installs it, a disk with every fix is no different from no disk" (seed: u32) {
+  parts: List<Part> = [:storage, :clock, :network]
+  faults = Fault.all.filter(fault => parts.has(fault.part))
+  var market = Market.new(Web.new(seed), seed)
+  market.post(Release { week: 0, build: Build { parts, faults, logged: [] } })
+  [:joined(baker)] = market.pass(1) else panic("so few parts attract just one customer")
+
+  var mended = copy market
+  mended.post(Release { week: 1, build: Build { parts, faults: [], logged: [] } })
+  for week in 2..100 {
+    _ = market.pass_week(week)
+    if mended.pass_week(week).has(:installed(baker)) { return }
+    expect mended.customers == market.customers and mended.letters == market.letters
+  }
+}
+
 test "a dreadful release drives everyone away for good, each with a last letter" (seed: u32) {
   var market = sold_out(seed)
   market.post(release_with(Fault.all))
