@@ -3,7 +3,8 @@
 ## Rules that must always hold
 1. Every complaint is about a real fault in the version that its writer runs.
 2. A symptom shows only in the faulty part, or in something that depends on it.
-3. A fix helps nobody until they receive a release that contains it.
+3. A fix helps nobody until they receive a release that contains it. A disk that a customer hasn't
+   installed makes no difference to them, and each subscriber has just one turn with the product a week.
 4. Logging hides only timing faults, and never cures one. A timing fault vanishes whenever someone
    looks along the trail of any letter about it.
 5. The final review tells the story of every bug, and no bug is given away before it's found.
@@ -45,6 +46,8 @@
   customer starts on it.
 - `ship` is refused with $3,000 to $3,399, but not once the wages are out of reach anyway. If a release
   was posted already that Friday, that refusal comes first.
+- The customers share one run of dice. So when a release brings someone new, or someone else installs
+  it, a customer on an old version may have different luck in that seeded game, at the same odds.
 - The prototype attracts two customers, and each further part one more. One who cancels never comes
   back, and isn't replaced.
 - `launch` is free, and needs a finished product unless the cash has run out. After `quit`, or the

@@ -48,8 +48,11 @@ The proofs are about the game's records. They stop short of the printed words, w
   each install is recorded. Posting changes nothing for any customer, and a house call nothing for
   anyone but its hosts, who gain patience only if it rids them of a fault. In a week with no house
   call, the studio's work makes no difference to any customer. When a customer uses the product, a
-  disk that they haven't installed makes no difference to their patience or their letter. That they
-  still get their turn to use it each week is only tested.
+  disk that they haven't installed makes no difference to their patience or their letter, given the
+  same roll of the dice.
+- **Turns.** Each subscriber gets just one turn with the product each week, whatever disks are waiting,
+  and nobody else gets any. A turn is one try of the version that they run, and moves their patience
+  by what came of it.
 - **Thanks.** A postcard comes only from someone who had complained of that fault, and has just
   stopped running it.
 - **Timing faults.** A timing fault vanishes whenever an investigation looks along the trail of any
@@ -71,6 +74,7 @@ Whole random games are read as a player would read them, by a model in src/noteb
   customers, release notes, and the reviewer's counts.
 - That the final review tells every bug's story, and that each of its sentences is true.
 - That customers do write, install and give thanks, and who is due a house call.
+- That week after week, a lone customer with a disk waiting fares exactly as they would with none.
 - That a programmer follows the complaint that you named, that a hunch never sends a search back up
   the web, and that the inbox's suspects always include the guilty part.
 - That programmers who choose for themselves share out their tests, and make no needless house call.

@@ -62,6 +62,10 @@ pub type Game {
     if @week == old @week and old @cash >= payroll { @cash >= payroll }
   }
 
+  // The customers get their week just when the studio does, house calls or not, and no extra turn.
+  claim every pub method { Market.pass_week.calls.size == @week - old @week }
+  claim every pub method { @week != old @week or market.is_nobody_given_a_turn() }
+
 // What the customers would make of a week if the studio were shut.
 spec fn left_alone(before: Market, week: Int) -> Market {
   var after = copy before
@@ -234,6 +238,10 @@ pub fn Game.next_week(edit self) {
   claim if succeeds and (every duty in old @plan() { duty.task is not :visit(_) }) {
     identical(@market, left_alone(old @market, @week))
   }
+
+  // Customers take their turns in the market's week, and at no other time.
+  claim before Market.pass_week(_, _) { market.is_nobody_given_a_turn() }
+  claim after Market.pass_week(_, _) returned _ { market.is_nobody_given_a_turn() }
 
   // Whoever the plan shows building a part does build it.
   claim if succeeds {

@@ -127,6 +127,21 @@ pub spec fn are_current(market: Market, from: Int) -> Bool {
   }
 }
 
+// The baker has had a turn with the product, in the call that a claim is about.
+spec fn has_had_a_turn(baker: Baker) -> Bool { Market.use_product(baker: baker) called }
+
+// This is for the claims of other modules, which can't name a private method.
+pub spec fn is_nobody_given_a_turn() -> Bool { Market.use_product never called }
+
+// The baker was a customer who hadn't left, or has just joined.
+spec fn is_due_a_turn(baker: Baker, before: Market, after: Market) -> Bool {
+  is_subscriber(before, baker) or (after.customers.has(baker) and not before.customers.has(baker))
+}
+
+spec fn is_subscriber(market: Market, baker: Baker) -> Bool {
+  market.customers.get(baker) is some(customer) and customer.patience > 0
+}
+
 pub fn Customer.has_left(self) -> Bool { @patience <= 0 }
 
 pub fn Customer.mood(self, baker: Baker) -> Mood {
@@ -147,6 +162,9 @@ pub fn Market.post(edit self, take release: Release) {
 
 // Returns the customers who haven't left.
 pub fn Market.subscribers(self) -> List<Baker> {
+  claim every baker: Baker { result.has(baker) == is_subscriber(self, baker) }
+  claim every at in 0..result.size { not result[..at].has(result[at]) }
+
   Baker.all.filter(baker => @customers.get(baker) is some(customer) and not customer.has_left())
 }
 
@@ -183,17 +201,42 @@ pub fn Market.pass_week(edit self, week: Int) -> List<News> {
   claim every at in old @letters.size..@letters.size { @letters[at].week == week }
   claim explains_versions(result, old self, self) and are_thanks_earned(result, old self, self)
 
+  // Each subscriber gets just one turn, whatever disks are waiting, and nobody else gets any.
+  claim every baker: Baker {
+    has_had_a_turn(baker) == is_due_a_turn(baker, old self, self)
+  }
+
+  claim before Market.use_product(_, _, baker) { not has_had_a_turn(baker) }
+
   var news = List<News>()
   if @releases.is_empty() { return news }
 
   for baker in @subscribers() {
     invariant explains_versions(news, old self, self) and are_thanks_earned(news, old self, self)
 
+    invariant every other: Baker {
+      is_subscriber(self, other) == is_subscriber(old self, other)
+        and @customers.has(other) == (old @customers).has(other)
+    }
+
     if dice.happens(edit @rng, baker.habit.install_chance) { @install_latest(baker, edit news) }
   }
 
   @attract(edit news)
-  for baker in @subscribers() { @use_product(week, baker) }
+  users = @subscribers()
+  prove every baker: Baker {
+    is_subscriber(self, baker) == is_due_a_turn(baker, old self, self)
+  }
+
+  prove every baker: Baker { users.has(baker) == is_due_a_turn(baker, old self, self) }
+  spec joined = self
+  for at, baker in users {
+    invariant every other: Baker { has_had_a_turn(other) == users[..at].has(other) }
+    invariant every other: Baker { @customers.has(other) == joined.customers.has(other) }
+
+    @use_product(week, baker)
+  }
+
   news
 }
 
@@ -214,6 +257,11 @@ pub fn Market.visit(edit self, bakers: [Baker]) -> List<News> {
 }
 
 fn Market.install_latest(edit self, baker: Baker, edit news: List<News>) {
+  claim every other: Baker { @customers.has(other) == (old @customers).has(other) }
+  claim if is_subscriber(old self, baker) {
+    every other: Baker { is_subscriber(self, other) == is_subscriber(old self, other) }
+  }
+
   latest = @releases.size - 1
   previous = @customers[baker].version
   if previous == latest { return }
@@ -229,6 +277,19 @@ fn Market.install_latest(edit self, baker: Baker, edit news: List<News>) {
 }
 
 fn Market.use_product(edit self, week: Int, baker: Baker) {
+  // A turn is one try of the version that they run, which moves their patience and nobody else's.
+  claim stumble.calls.size == 1
+  claim every stumble(_, build, _) returned symptom {
+    was = old @customers[baker]
+    change = if symptom is none { calm } else { -annoyance }
+    build == @releases[was.version].build
+      and @customers[baker].patience == min(was.patience + change, baker.patience)
+  }
+
+  claim every other: Baker {
+    other == baker or @customers.get(other) == old @customers.get(other)
+  }
+
   version = @customers[baker].version
   symptom = stumble(@web, @releases[version].build, edit @rng) else {
     @change_patience(baker, calm)
@@ -276,6 +337,10 @@ fn Market.last_letter(self, baker: Baker, fault: Fault) -> read Letter? {
 
 // The prototype is worth buying for two bakers, and each further part wins over one more.
 fn Market.attract(edit self, edit news: List<News>) {
+  claim every baker: Baker {
+    is_subscriber(self, baker) == is_due_a_turn(baker, old self, self)
+  }
+
   latest = @releases.size - 1
   if @customers.size >= @releases[latest].build.parts.size - 2 { return }
   if not @customers.is_empty() and not dice.happens(edit @rng, signup_chance) { return }

@@ -100,6 +100,31 @@ test "until someone installs it, a disk with every fix is no different from no d
   }
 }
 
+type Step = post | visit(Baker) | pass
+
+test "a week without faults calms each subscriber just once, whatever disks are waiting" (
+  seed: u32,
+  steps: List<Step>,
+) {
+  var market = sold_out(seed), week = 0
+  for step in steps {
+    // Nobody's patience is full, so that every turn shows.
+    for _, edit customer in market.customers { customer.patience = 1 }
+    match step {
+      :post => market.post(release_with([]))
+      :visit(baker) => _ = market.visit([baker])
+      :pass => {
+        week += 1
+        _ = market.pass_week(week)
+      }
+    }
+
+    expect market.customers.all(
+      (_, customer) => customer.patience == if step == :pass { 2 } else { 1 }
+    )
+  }
+}
+
 test "a dreadful release drives everyone away for good, each with a last letter" (seed: u32) {
   var market = sold_out(seed)
   market.post(release_with(Fault.all))
