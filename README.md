@@ -52,7 +52,7 @@ The proofs are about the game's records. They stop short of the printed words, w
   same roll of the dice.
 - **Turns.** Each subscriber gets just one turn with the product each week, whatever disks are waiting,
   and nobody else gets any. A turn is one try of the version that they run, and moves their patience
-  by what came of it.
+  by what came of it. In a week when they install nothing, it moves by just that one turn.
 - **Thanks.** A postcard comes only from someone who had complained of that fault, and has just
   stopped running it.
 - **Timing faults.** A timing fault vanishes whenever an investigation looks along the trail of any

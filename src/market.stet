@@ -138,6 +138,14 @@ spec fn is_due_a_turn(baker: Baker, before: Market, after: Market) -> Bool {
   is_subscriber(before, baker) or (after.customers.has(baker) and not before.customers.has(baker))
 }
 
+// The baker's patience has moved as one quiet week or one fault would move it.
+spec fn shows_one_turn(baker: Baker, before: Market, after: Market) -> Bool {
+  before.customers.get(baker) is some(was)
+    and after.customers.get(baker) is some(now)
+    and (now.patience == min(was.patience + calm, baker.patience)
+      or now.patience == min(was.patience - annoyance, baker.patience))
+}
+
 spec fn is_subscriber(market: Market, baker: Baker) -> Bool {
   market.customers.get(baker) is some(customer) and customer.patience > 0
 }
@@ -208,6 +216,13 @@ pub fn Market.pass_week(edit self, week: Int) -> List<News> {
 
   claim before Market.use_product(_, _, baker) { not has_had_a_turn(baker) }
 
+  // Whoever installs nothing is neither spared that turn's effect nor given it twice.
+  claim every baker: Baker {
+    if is_subscriber(old self, baker) and not result.has(:installed(baker)) {
+      shows_one_turn(baker, old self, self)
+    }
+  }
+
   var news = List<News>()
   if @releases.is_empty() { return news }
 
@@ -217,6 +232,10 @@ pub fn Market.pass_week(edit self, week: Int) -> List<News> {
     invariant every other: Baker {
       is_subscriber(self, other) == is_subscriber(old self, other)
         and @customers.has(other) == (old @customers).has(other)
+    }
+
+    invariant every other: Baker {
+      news.has(:installed(other)) or @customers.get(other) == old @customers.get(other)
     }
 
     if dice.happens(edit @rng, baker.habit.install_chance) { @install_latest(baker, edit news) }
@@ -232,7 +251,13 @@ pub fn Market.pass_week(edit self, week: Int) -> List<News> {
   spec joined = self
   for at, baker in users {
     invariant every other: Baker { has_had_a_turn(other) == users[..at].has(other) }
-    invariant every other: Baker { @customers.has(other) == joined.customers.has(other) }
+    invariant every other: Baker {
+      if users[..at].has(other) {
+        shows_one_turn(other, joined, self)
+      } else {
+        @customers.get(other) == joined.customers.get(other)
+      }
+    }
 
     @use_product(week, baker)
   }
@@ -277,6 +302,8 @@ fn Market.install_latest(edit self, baker: Baker, edit news: List<News>) {
 }
 
 fn Market.use_product(edit self, week: Int, baker: Baker) {
+  claim shows_one_turn(baker, old self, self)
+
   // A turn is one try of the version that they run, which moves their patience and nobody else's.
   claim stumble.calls.size == 1
   claim every stumble(_, build, _) returned symptom {
@@ -337,6 +364,11 @@ fn Market.last_letter(self, baker: Baker, fault: Fault) -> read Letter? {
 
 // The prototype is worth buying for two bakers, and each further part wins over one more.
 fn Market.attract(edit self, edit news: List<News>) {
+  claim (old news).is_prefix_of(news)
+  claim every baker: Baker {
+    if (old @customers).has(baker) { @customers.get(baker) == old @customers.get(baker) }
+  }
+
   claim every baker: Baker {
     is_subscriber(self, baker) == is_due_a_turn(baker, old self, self)
   }
