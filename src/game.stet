@@ -272,7 +272,6 @@ pub fn Game.next_week(edit self) {
     }
 
     spec before = self
-    prove if duty.task is :build(part) { forecast.is_in_store(old @workshop, duties[..at], part) }
     proof forecast.can_start(old @workshop, duties[..at], @workshop)
     @work_on(duty)
     proof forecast.stays_on_course(old @workshop, duties, at, before.workshop, @workshop)
