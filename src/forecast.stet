@@ -43,14 +43,15 @@ spec fn tangles_after(friday: Workshop, done: [Duty], part: Part) -> [Part] {
   if last.task is :clean(cleaned) { tangles.filter(tangle => tangle != cleaned) } else { tangles }
 }
 
-// A week on this duty changes no part's progress but the one that's built, and no part's mess but
-// the one that's built or cleaned.
+// A week on this duty adds the builder's pace to the part that's built. It changes no other part's
+// progress, and no other part's mess unless it's cleaned.
 pub spec fn is_effect_of(duty: Duty, before: Workshop, after: Workshop) -> Bool {
   after.web == before.web and every part: Part {
     was = before.condition(part)
     now = after.condition(part)
     if duty.task == :build(part) {
-      now.progress <= was.progress + duty.who.pace - before.tangles_under(part).size
+      now.progress
+        == min(was.progress + duty.who.pace - before.tangles_under(part).size, part.effort)
     } else {
       now.progress == was.progress
         and now.mess == if duty.task == :clean(part) { 0 } else { was.mess }
