@@ -1,5 +1,10 @@
 # Notes
 
+## Open question
+- After a delivery, a programmer chooses afresh if their target "was dealt with meanwhile". Does a
+  colleague's week of tests deal with a part? For now it doesn't, since more tests can still catch
+  faults. A colleague's cleanup does.
+
 ## Rules that must always hold
 1. Every complaint is about a real fault in the version that its writer runs.
 2. A symptom shows only in the faulty part, or in something that depends on it.
@@ -8,10 +13,13 @@
 4. Logging hides only timing faults, and never cures one. A timing fault vanishes whenever someone
    looks along the trail of any letter about it.
 5. The final review tells the story of every bug, and no bug is given away before it's found.
-6. The cash pays for six months of work, nobody works unpaid, and every game ends.
+6. The cash pays for six months of work, nobody works unpaid, and the cash falls every week, so every
+   game ends.
 7. A line that the game refuses changes nothing.
 8. Whoever the plan shows building a part does build it that week.
 9. A player who can pay for next week before `ship` still can after it.
+10. A promise is kept only if its baker runs what they asked for by the due Friday.
+11. Each promise ends just once, and pays at most once.
 
 ## Other rules that a player would notice
 - Six months is a sum of money, and not a deadline. Paying customers stretch it, and posting releases
@@ -29,8 +37,9 @@
   the pace, including an earlier colleague's cleanup.
 - A tester who chooses takes the finished part that has had the fewest weeks of tests. Only the first
   three weeks add protection, but later ones can still catch faults.
-- A house call installs the latest release for everyone who wrote that complaint and still runs its
-  fault. A programmer who chooses makes one only for someone whom no colleague is calling on.
+- A house call for a complaint installs the latest release for everyone who wrote it and still runs
+  its fault. A programmer who chooses makes one only for someone whom no colleague is calling on or
+  delivering to.
 - A programmer whose job has nothing left in it idles, and the plan warns of that beforehand.
 - A fault is planted at most once in a game. Cleanup and fixes can plant faults too, and cleanup can
   remove one by accident. Every fix is announced.
@@ -54,4 +63,19 @@
   end of the input, the reviewer gets the last release that was posted, and not the studio's copy.
 - An unfixed bug's story says that it's alive in the version that the reviewer got, and asleep if that
   version's logging hides it. Any other is on a hard disk above the laundry.
+- `quit` doesn't change a fixed bug's story, even if the reviewer's disk still has that bug.
 - An unfinished product gets two stars at most, and no points for leftover cash.
+- The $9,000 that a request needs is counted after that week's fees and any promise's pay. The request
+  stays even if `ship` then takes the cash below that.
+- Requests of both kinds count toward who has made fewest, whether or not they were promised.
+- A cure is in the post only when the latest release has it. A release from before the fault was
+  planted doesn't count.
+- A baker who cancels in the week that they get what they asked for pays nothing, and the promise is
+  broken. One who cancels over a broken promise pays no fee that week.
+- Telling the same person to deliver again changes nothing, and a job that's refused doesn't call off
+  their trip. They find the job already done if an earlier colleague's house call installed the disk.
+- While someone delivers, colleagues who choose may take their target. It's dealt with if the part is
+  finished, or was cleaned up for a cleaner, or if the complaint is fixed, vanishes or closes in that
+  week. Otherwise a named test, cleanup or hunch waits for their return.
+- A promise that's broken by the end of the game is listed in the review, and brings no note. Nor does
+  1.0 keep it, since no baker runs that.
