@@ -6,6 +6,7 @@ import ./forecast
 import ./market { Letter, Market, News, Release }
 import ./planning { Duty, Job, Lead }
 import ./product { Part, Web }
+import ./promises { Ledger }
 import ./team { Programmer }
 import ./workshop { Evidence, Stamp, Workshop }
 
@@ -21,6 +22,7 @@ pub type Game {
   pub readonly workshop: Workshop,
   pub readonly market: Market,
   pub readonly diary: List<Entry>,
+  pub readonly ledger: Ledger,
   jobs: Map<Programmer, Job>,
 }
   claim @cash >= 0
@@ -145,6 +147,7 @@ pub fn Game.new(seed: u32) -> Game {
     workshop: Workshop.new(web, seed),
     market: Market.new(web, seed),
     diary: [],
+    ledger: Ledger.new(),
     jobs: Map.of(Programmer.all, who => (who, Job.features(none))),
   }
 }
@@ -284,6 +287,7 @@ pub fn Game.next_week(edit self) {
   }
 
   @trade()
+  @ledger.take_request(@week, @cash, @market, @workshop)
 }
 
 fn Game.work_on(edit self, duty: Duty) {

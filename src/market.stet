@@ -173,7 +173,11 @@ pub fn Market.subscribers(self) -> List<Baker> {
   claim every baker: Baker { result.has(baker) == is_subscriber(self, baker) }
   claim every at in 0..result.size { not result[..at].has(result[at]) }
 
-  Baker.all.filter(baker => @customers.get(baker) is some(customer) and not customer.has_left())
+  Baker.all.filter(baker => @has_subscriber(baker))
+}
+
+pub fn Market.has_subscriber(self, baker: Baker) -> Bool {
+  @customers.get(baker) is some(customer) and not customer.has_left()
 }
 
 pub fn Market.income(self) -> Int { @subscribers().size * fee }

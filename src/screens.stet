@@ -1,5 +1,6 @@
 // The pages that the player can call up at any time.
 import unicode
+import ./deadlines
 import ./game { Game, Refusal, payroll, postage }
 import ./market { Market }
 import ./planning { Task }
@@ -53,7 +54,7 @@ pub fn status(game: Game) -> Text {
   var page = "\n{dollars(game.cash)} ({weeks_left} of wages) | {finished} of {Part.all.size} parts"
   unsolved = game.complaints().count(complaint => complaint.status is :open | :vanished)
   page.add(" | {customers} | {unsolved} unsolved\n")
-  page + plan(game)
+  page + deadlines.reminder(game) + plan(game)
 }
 
 pub fn plan(game: Game) -> Text {
