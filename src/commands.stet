@@ -9,6 +9,7 @@ pub type Command = assign(List<Programmer>, Job) | plain(Verb)
 pub type Verb =
   | next
   | ship
+  | deal
   | launch
   | status
   | map

@@ -54,3 +54,82 @@ test "a request needs $9,000 in the bank, and outlasts the stamps" {
   quiet = poorer.play("all tests, ship, {weeks(6)} {"ship, next,".repeat(6)} {weeks(12)}")
   expect poorer.game.week == 24 and poorer.game.cash == 8720 and not quiet.contains(" wants ")
 }
+
+const nobody_waiting: Text = "Nobody is waiting for an answer.\n"
+
+test "a deal is refused before a request comes, and after it has lapsed" {
+  var session = Session.new(1)
+  for line in ["", "ship", "next", "next", "next, next"] {
+    expect session.play("{line}, deal") == nobody_waiting
+  }
+
+  // A lapse costs nothing.
+  expect not session.play(weeks(2)).contains("your promise")
+  expect session.game.cash == 60_800 and session.game.market.has_subscriber(:thierry)
+}
+
+test "the status follows a promised part until it's in the post" {
+  var session = Session.new(1)
+  status = session.play("ship, {weeks(3)} deal")
+  expect status == session.play("status") and not status.contains(" wants ")
+  expect status.contains("\nPromised to Thierry by week 6: accounts (not ready).\n")
+  expect session.play("deal") == nobody_waiting
+  expect session.play("next").contains("by week 6: accounts (ready to ship).")
+  expect session.play("ship").contains("by week 6: accounts (in the post).")
+}
+
+test "a promise is broken if the disk isn't installed by the due week" {
+  var session = Session.new(1)
+  report = session.play("ship, {weeks(3)} deal, {weeks(2)} ship, next")
+  expect report.contains("""
+    ring at once. Kindly remedy this.
+
+      * You BROKE your promise to Thierry.
+
+      .-- A note from Thierry, who CANCELS
+      | You gave me your word, and it has sunk like a souffle. Adieu.
+
+    $60,400 (20 weeks of wages) | 8 of 12 parts | 2 customers | 2 unsolved
+    Ms. Voss wants complaint 2 fixed by Friday of week 9.
+    """)
+  expect unwrapped(session.play("customers")).contains("Thierry 0.1 gone ")
+  letters = session.play("letters")
+  expect letters.count("  .-- ") == 2 and letters.count("NEW complaint") == 2
+}
+
+test "a promise is kept if its baker installs the disk in the due week" {
+  var session = Session.new(2)
+  expect session.play("ship, {weeks(3)}").contains("Mrs. Pym wants accounts by Friday of week 6.")
+  report = session.play("deal, {weeks(2)} ship, next")
+  expect report.contains("Mrs. Pym") and report.contains(" installed 0.2.")
+  expect report.contains("""
+      * You KEPT your promise to Mrs. Pym.
+
+      .-- A note from Mrs. Pym, with $1,500
+      | Just when you said! I have told the whole bus.
+
+    $61,780 (
+    """)
+  expect report.contains("Mrs. Pym wants complaint 2 fixed by Friday of week 9.")
+}
+
+// Plays game 1 until Ms. Voss is promised a cure for a timing fault.
+fn with_cure_promised() -> Session {
+  var session = Session.new(1)
+  expect session.play("ship, {weeks(5)} ship, next, deal")
+    .contains("Promised to Ms. Voss by week 9: complaint 2 (not ready).")
+  session
+}
+
+test "logging that hides a fault doesn't keep a promise to cure it" {
+  var session = with_cure_promised()
+  expect session.play("priya complaint 2, next").contains("VANISHED")
+  expect session.play("ship").contains("complaint 2 (not ready).")
+  report = session.play(weeks(2))
+  expect report.contains("You BROKE your promise to Ms. Voss.")
+  expect report.contains("$52,800 (") and report.contains("| 5 customers |")
+  expect not session.game.market.has_subscriber(:voss)
+
+  // Thierry let his request lapse in week 3, and it still counts as one that he made.
+  expect report.contains("Mrs. Pym wants orders by Friday of week 12.")
+}

@@ -135,6 +135,7 @@ pub type Refusal =
   | postage_takes_wages
   | already_shipped
   | unfinished
+  | no_request
 
 pub fn Game.new(seed: u32) -> Game {
   claim result.week == 0 and result.cash == 26 * payroll
@@ -185,6 +186,12 @@ fn Game.objection_to(self, lead: Lead) -> Refusal? {
   if status == :closed { return :complaint_closed }
   if lead.hunch is some(part) and not @workshop.is_started(part) { return :not_started(part) }
   none
+}
+
+// Promises what the waiting request asks for.
+pub fn Game.deal(edit self) {
+  if @ledger.waiting is none { fail Refusal.no_request }
+  @ledger.accept()
 }
 
 // Posts a disk to every customer. Nobody has it yet when this returns.
@@ -305,13 +312,14 @@ fn Game.work_on(edit self, duty: Duty) {
   proof records_add_up(old self, worked, self)
 }
 
-// The customers use the product for a week, and pay for it.
+// The customers use the product for a week, a promise may be settled, and those who are left pay.
 fn Game.trade(edit self) {
   claim is_recorded(old self, self)
   claim identical(@market, left_alone(old @market, @week))
   claim every at in old @diary.size..@diary.size { @diary[at].event is :heard(_) }
 
   @hear(@market.pass_week(@week))
+  @cash += @ledger.settle(@week, edit @market)
   @cash += @market.income()
 }
 

@@ -2,7 +2,8 @@
 import ./bakers { Baker }
 import ./faults { Fault }
 import ./market { Letter, Market, Mood }
-import ./prose { paragraph }
+import ./promises
+import ./prose { dollars, paragraph }
 import ./release_notes { version_name }
 
 table greeting(baker: Baker) -> Str {
@@ -65,6 +66,34 @@ table praise(baker: Baker) -> Str {
   :voss     => "Thank you, without prejudice."
 }
 
+// What a baker says of a promise that's kept.
+table delight(baker: Baker) -> Str {
+  :pym      => "Just when you said! I have told the whole bus."
+  :gus      => "ON TIME. WE ARE NAMING A LOAF AFTER YOU."
+  :colonel  => "Objective taken on schedule. You will be mentioned in dispatches."
+  :agnes    => "We know how hard a vow can be. This is from the roof fund."
+  :thierry  => "You were punctual. I have had to sit down."
+  :moonbeam => "It has manifested, and with Mercury in retrograde too."
+  :okafor   => "Software that arrives on time is an outlier. I shall publish."
+  :sal      => "I like people who keep their word. Don't count it here."
+  :timmy    => "You did your homework! Grandma says this is not from my college money."
+  :voss     => "Performance having been rendered, consideration is enclosed."
+}
+
+// What a baker says of a promise that's broken.
+table reproach(baker: Baker) -> Str {
+  :pym      => "I waited in all Friday, with the good cups out. Please don't call again."
+  :gus      => "YOU SAID FRIDAY. THE BAND IS BREAKING UP WITH YOU."
+  :colonel  => "The relief column never came. Consider yourselves cashiered."
+  :agnes    => "We are used to waiting, but you did give a date. Go in peace, but go."
+  :thierry  => "You gave me your word, and it has sunk like a souffle. Adieu."
+  :moonbeam => "Time is an illusion, and so was your promise. I am moving on."
+  :okafor   => "Your prediction has been falsified. I withdraw from the study."
+  :sal      => "We shook hands on it. I'd stay away from windows."
+  :timmy    => "You pinky swore. You are not invited to my birthday."
+  :voss     => "Time was of the essence. You are in breach, and I am elsewhere."
+}
+
 // Returns every letter of complaint so far, under the week that it came in.
 pub fn archive(market: Market) -> Text {
   if market.letters.is_empty() { return "Nobody has written yet.\n" }
@@ -106,6 +135,14 @@ fn body(letter: Letter, earlier: [Letter]) -> Text {
 pub fn thanks(market: Market, baker: Baker, fault: Fault) -> Text {
   number = market.complaint_number(fault) else panic("only someone who complained gives thanks")
   sheet("A postcard from {baker.title}, about complaint {number}", "It's stopped! {praise(baker)}")
+}
+
+pub fn payment(baker: Baker) -> Text {
+  sheet("A note from {baker.title}, with {dollars(promises.reward)}", delight(baker))
+}
+
+pub fn farewell(baker: Baker) -> Text {
+  sheet("A note from {baker.title}, who CANCELS", reproach(baker))
 }
 
 fn sheet(title: Str, text: Str) -> Text { "\n  .-- {title}\n" + paragraph(text, "  | ", "  | ") }

@@ -21,3 +21,8 @@ test "a second letter about the same thing says so, in other words" {
 test "every baker has something to say in every mood" {
   expect not remarks(each(Baker.all), each(Mood.all)).is_empty()
 }
+
+test "each baker has their own words for a promise that's kept, and for one that's broken" {
+  notes = Baker.all.flat_map(baker => ["{delight(baker)}", "{reproach(baker)}"])
+  expect Set.of(notes).size == 2 * Baker.all.size
+}

@@ -196,9 +196,13 @@ pub fn Market.trails(self, fault: Fault) -> List<Trail> {
   @letters.filter(letter => letter.symptom.fault == fault).map(letter => letter.symptom.trail)
 }
 
+pub fn Market.build_run_by(self, baker: Baker) -> read Build {
+  @releases[@customers[baker].version].build
+}
+
 // Says whether the version that this customer runs has the fault.
 pub fn Market.runs(self, baker: Baker, fault: Fault) -> Bool {
-  @releases[@customers[baker].version].build.faults.has(fault)
+  @build_run_by(baker).faults.has(fault)
 }
 
 // Returns the subscribers who have complained of this fault, and whose version still has it.
@@ -284,6 +288,9 @@ pub fn Market.visit(edit self, bakers: [Baker]) -> List<News> {
 
   news
 }
+
+// The customer leaves, and writes no letter of complaint.
+pub fn Market.cancel(edit self, baker: Baker) { @customers[baker].patience = 0 }
 
 fn Market.install_latest(edit self, baker: Baker, edit news: List<News>) {
   claim every other: Baker { @customers.has(other) == (old @customers).has(other) }

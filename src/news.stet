@@ -1,5 +1,6 @@
 // The report that's printed after each week.
 import ./bakers { Baker }
+import ./deadlines
 import ./events { Work }
 import ./faults { Fault }
 import ./game { Game }
@@ -31,7 +32,7 @@ pub fn report(game: Game) -> Text {
     if letter.week == game.week { page.add(mail.complaint(game.market, at)) }
   }
 
-  page
+  page + deadlines.report(game)
 }
 
 fn gossip(game: Game, heard: [News]) -> Text {

@@ -1,5 +1,6 @@
 // What the bakers ask for, and what comes of it. No dice decide any of this.
 import ./bakers { Baker }
+import ./builds { Build }
 import ./faults { Fault }
 import ./market { Market }
 import ./product { Part }
@@ -11,16 +12,71 @@ const weeks_allowed = 3
 // Nobody asks anything of a studio with fewer dollars than this.
 const least_cash = 9000
 
+// What a baker pays for a promise that's kept, in dollars.
+pub const reward = 1500
+
 pub type Wish = part(Part) | cure(Fault)
 
 pub data Request { from: Baker, wish: Wish, due: Int }
 
+pub table Outcome | word: Str {
+  kept            | "kept"
+  missed          | "broken"
+  deserted        | "broken"  // The baker had cancelled already.
+}
+
+pub data Settlement { week: Int, promise: Request, outcome: Outcome }
+
+pub type Readiness = not_ready | ready_to_ship | in_the_post
+
 pub type Ledger {
   pub readonly waiting: Request? = none,
+  pub readonly standing: Request? = none,  // A promise is a request that the player has accepted.
+  pub readonly settled: List<Settlement> = [],
   askers: List<Baker> = [],  // This has an entry for every request so far.
 }
 
 pub fn Ledger.new() -> Ledger { Ledger {} }
+
+pub fn Ledger.accept(edit self) {
+  proved require @waiting is not none
+
+  @standing = @waiting.take()
+}
+
+// Ends the standing promise, if this week decides it. Returns what its baker pays.
+pub fn Ledger.settle(edit self, week: Int, edit market: Market) -> Int {
+  promise = @standing else return 0
+  outcome = outcome_of(promise, week, market) else return 0
+  @standing = none
+  @settled.push(Settlement { week, promise, outcome })
+  if outcome == :missed { market.cancel(promise.from) }
+  if outcome == :kept { reward } else { 0 }
+}
+
+fn outcome_of(promise: Request, week: Int, market: Market) -> Outcome? {
+  if not market.has_subscriber(promise.from) { return :deserted }
+  if promise.wish.is_met_by(market.build_run_by(promise.from)) { return :kept }
+  if week >= promise.due { :missed } else { none }
+}
+
+fn Wish.is_met_by(self, build: Build) -> Bool {
+  match self {
+    :part(part) => build.parts.has(part)
+    :cure(fault) => not build.faults.has(fault)
+  }
+}
+
+// Only the latest release counts, since an old one may date from before the fault was planted.
+pub fn Wish.readiness(self, market: Market, workshop: Workshop) -> Readiness {
+  if market.releases.last() is some(latest) and @is_met_by(latest.build) { return :in_the_post }
+  is_done = match self {
+    :part(part) => workshop.is_finished(part)
+    :cure(fault) => workshop.bug(fault).fix is not none
+  }
+
+  if is_done { :ready_to_ship } else { :not_ready }
+}
 
 // At the end of a week, a request that wasn't answered lapses, and a new one may come.
 pub fn Ledger.take_request(edit self, week: Int, cash: Int, market: Market, workshop: Workshop) {

@@ -142,5 +142,6 @@ pub fn refusal(reason: Refusal) -> Text {
     :no_cash_for_postage => "You can't afford the stamps."
     :postage_takes_wages => "The stamps would leave too little for next week's wages."
     :already_shipped => "You've shipped once this Friday, and the post office has closed."
+    :no_request => "Nobody is waiting for an answer."
   })
 }

@@ -52,6 +52,10 @@ fn Session.obey(edit self, command: Command) -> Text {
       @game.ship()
       release_notes.latest(@game.market.releases) + screens.status(@game)
     }
+    :plain(:deal) => {
+      @game.deal()
+      screens.status(@game)
+    }
     :plain(:launch) => {
       build = @game.launch()
       @is_over = true
