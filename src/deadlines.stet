@@ -3,7 +3,7 @@ import ./game { Game }
 import ./mail
 import ./market { Market }
 import ./promises { Readiness, Request, Wish }
-import ./prose { bullet, paragraph }
+import ./prose { bullet, heading, paragraph }
 
 // Returns the status's line about a request or a promise, if there is one.
 pub fn reminder(game: Game) -> Text {
@@ -42,6 +42,20 @@ pub fn report(game: Game) -> Text {
   }
 
   "\n" + bullet("You {deed} your promise to {baker.title}.") + note
+}
+
+// Returns the part of the final review that lists the promises, if there were any.
+pub fn page(game: Game) -> Text {
+  if game.ledger.settled.is_empty() { return "" }
+
+  var list = heading("Your promises")
+  for settlement in game.ledger.settled {
+    promise = settlement.promise
+    terms = "{subject(game.market, promise.wish)} by week {promise.due}"
+    list.add(bullet("{promise.from.title}, {terms}: {settlement.outcome.word}."))
+  }
+
+  list
 }
 
 fn subject(market: Market, wish: Wish) -> Text {

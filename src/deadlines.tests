@@ -133,3 +133,44 @@ test "logging that hides a fault doesn't keep a promise to cure it" {
   // Thierry let his request lapse in week 3, and it still counts as one that he made.
   expect report.contains("Mrs. Pym wants orders by Friday of week 12.")
 }
+
+test "a request that's waiting when the game ends costs nothing" {
+  var session = Session.new(1)
+  review = unwrapped(session.play("ship, {weeks(3)} quit"))
+  expect review.contains("Promises kept 0 x 3 0 ") and review.contains("SCORE -6 [")
+  expect not review.contains("Your promises")
+}
+
+test "a promise that stands at quit is broken, and its baker is gone before the review" {
+  var session = Session.new(1)
+  review = unwrapped(session.play("ship, {weeks(3)} deal, quit"))
+  expect review.contains("= * Thierry, accounts by week 6: broken. == Byte & Batter")
+  expect review.contains("Customers who stayed 1 x 5 5 Promises kept 0 x 3 0 ")
+  expect review.contains("SCORE -11 [")
+}
+
+test "a baker who leaves at the end runs no old copy in the stories" {
+  var session = Session.new(1)
+  review = unwrapped(session.play("ship, next, next, priya complaint 1, next, deal, quit"))
+  expect review.contains("It lives on in the old copies run by Mrs. Pym.")
+}
+
+test "a launch breaks a standing promise, unless the launch is refused" {
+  var session = with_cure_promised()
+  expect session.play("launch").starts_with("Crumb isn't finished.")
+  expect session.play("status").contains("Promised to Ms. Voss")
+
+  _ = session.play("{weeks(9)} deal")
+  promise = session.game.ledger.standing else panic("there's a request in week 15")
+  review = unwrapped(session.play("launch"))
+  expect review.contains("* Ms. Voss, complaint 2 by week 9: broken. * {promise.from.title}, ")
+  expect review.contains(" by week 18: broken. == Byte & Batter reviews Crumb 1.0")
+  expect not session.game.market.has_subscriber(promise.from)
+}
+
+test "a promise that was kept is listed, and scores three points" {
+  var session = Session.new(2)
+  review = unwrapped(session.play("ship, {weeks(3)} deal, {weeks(2)} ship, next, quit"))
+  expect review.contains("* Mrs. Pym, accounts by week 6: kept.")
+  expect review.contains("Promises kept 1 x 3 3 ")
+}

@@ -231,6 +231,9 @@ pub fn Game.launch(self) -> Build {
   @workshop.snapshot()
 }
 
+// A promise that stands when the game ends is broken.
+pub fn Game.wind_up(edit self) { @ledger.abandon(@week, edit @market) }
+
 pub fn Game.next_week(edit self) {
   claim fails == (old @cash < payroll)
   claim if fails { identical(self, old self) }

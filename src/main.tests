@@ -44,6 +44,13 @@ test "the end of the input is like quitting, and nothing is read after that" wit
   })
 }
 
+test "the end of the input breaks a standing promise" with scenarios {
+  with_game(() => {
+    output = run_command("--seed 1", input: "ship\nnext\nnext\nnext\ndeal\n").stdout
+    expect output.contains("  * Thierry, accounts by week 6: broken.\n")
+  })
+}
+
 test "a bad seed is refused" with scenarios {
   with_game(() => {
     result = run_command(each("--seed -1", "--seed 4294967296", "--seed x"))

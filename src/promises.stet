@@ -48,11 +48,23 @@ pub fn Ledger.accept(edit self) {
 pub fn Ledger.settle(edit self, week: Int, edit market: Market) -> Int {
   promise = @standing else return 0
   outcome = outcome_of(promise, week, market) else return 0
-  @standing = none
-  @settled.push(Settlement { week, promise, outcome })
-  if outcome == :missed { market.cancel(promise.from) }
+  @close(Settlement { week, promise, outcome }, edit market)
   if outcome == :kept { reward } else { 0 }
 }
+
+// Breaks the standing promise, if there is one.
+pub fn Ledger.abandon(edit self, week: Int, edit market: Market) {
+  promise = @standing else return
+  @close(Settlement { week, promise, outcome: :missed }, edit market)
+}
+
+fn Ledger.close(edit self, settlement: Settlement, edit market: Market) {
+  @standing = none
+  @settled.push(settlement)
+  if settlement.outcome == :missed { market.cancel(settlement.promise.from) }
+}
+
+pub fn Ledger.kept_count(self) -> Int { @settled.count(each => each.outcome == :kept) }
 
 fn outcome_of(promise: Request, week: Int, market: Market) -> Outcome? {
   if not market.has_subscriber(promise.from) { return :deserted }

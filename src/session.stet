@@ -1,6 +1,7 @@
 // The conversation with the player: a line comes in, and whole lines go out.
 import ./biography
 import ./commands { Command, Mistake }
+import ./deadlines
 import ./game { Game }
 import ./inbox
 import ./mail
@@ -58,7 +59,7 @@ fn Session.obey(edit self, command: Command) -> Text {
     }
     :plain(:launch) => {
       build = @game.launch()
-      @is_over = true
+      @end()
       @review(ReviewCopy { build, version: "1.0" })
     }
     :plain(:status) => screens.status(@game)
@@ -74,7 +75,7 @@ fn Session.obey(edit self, command: Command) -> Text {
 
 // With no 1.0, the reviewer makes do with the last release that was posted.
 pub fn Session.quit(edit self) -> Text {
-  @is_over = true
+  @end()
   releases = @game.market.releases
   last = releases.last()
     else return biography.page(@game, none) + "\nYou hand in the keys. Crumb is never released.\n"
@@ -82,8 +83,13 @@ pub fn Session.quit(edit self) -> Text {
   @review(ReviewCopy { build: last.build, version: release_notes.version_name(releases.size - 1) })
 }
 
+fn Session.end(edit self) {
+  @game.wind_up()
+  @is_over = true
+}
+
 fn Session.review(self, sent: ReviewCopy) -> Text {
-  biography.page(@game, sent) + verdict.page(@game, sent)
+  biography.page(@game, sent) + deadlines.page(@game) + verdict.page(@game, sent)
 }
 
 fn advice(mistake: Mistake) -> Text {

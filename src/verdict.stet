@@ -12,6 +12,7 @@ pub data ReviewCopy { build: Build, version: Text }
 table Item   | label: Str                                    | points: Int {
   part       | "Parts added to the prototype"                | 5
   customer   | "Customers who stayed"                        | 5
+  promise    | "Promises kept"                               | 3
   cash       | "Weeks of wages left to spend on advertising" | 1
   bug        | "Bugs that the reviewer ran into"             | -4
   masked_bug | "Bugs lurking behind logging"                 | -2
@@ -23,6 +24,7 @@ fn count(item: Item, game: Game, build: Build) -> Int {
   match item {
     :part => build.parts.size - workshop.prototype.size
     :customer => game.market.subscribers().size
+    :promise => game.ledger.kept_count()
     :cash => if is_complete(build) { game.cash / payroll } else { 0 }
     :bug => build.faults.size - masked
     :masked_bug => masked
