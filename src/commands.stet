@@ -3,7 +3,7 @@ import ./planning { Job, Lead }
 import ./product { Part }
 import ./team { Programmer }
 
-pub type Command = assign(List<Programmer>, Job) | plain(Verb)
+pub type Command = assign(List<Programmer>, Job) | deliver(List<Programmer>) | plain(Verb)
 
 // The commands that are a single word.
 pub type Verb =
@@ -39,23 +39,24 @@ pub fn parse(line: Str) -> Command {
     Programmer.all
   }
 
-  :assign(team, parse_job(words[1..]))
+  parse_order(team, words[1..])
 }
 
 fn first_words() -> List<Text> {
   Verb.all.map(verb => "{verb.name}") + Programmer.all.map(who => "{who.name}") + ["all"]
 }
 
-type JobName = features | tests | cleanup | complaints
+type JobName = features | tests | cleanup | complaints | deliver
 
-fn parse_job(words: [Str]) -> Job {
+fn parse_order(team: [Programmer], words: [Str]) -> Command {
   first = words.first() else fail Mistake.unknown_job
   name = expand(first, JobName.all.map(job => "{job.name}")) else fail Mistake.unknown_job
   match JobName.from_name(name) else panic("the name is one of the jobs'") {
-    :features => :features(parse_part(words[1..]))
-    :tests => :tests(parse_part(words[1..]))
-    :cleanup => :cleanup(parse_part(words[1..]))
-    :complaints => :complaints(parse_lead(words[1..]))
+    :features => :assign(team, :features(parse_part(words[1..])))
+    :tests => :assign(team, :tests(parse_part(words[1..])))
+    :cleanup => :assign(team, :cleanup(parse_part(words[1..])))
+    :complaints => :assign(team, :complaints(parse_lead(words[1..])))
+    :deliver => if words.size == 1 { :deliver(team) } else { fail Mistake.extra_words }
   }
 }
 

@@ -32,3 +32,15 @@ test "a complaint may have a number, and then a hunch" {
   ) fails :not_a_number
   expect parse("otto complaint 3 in") fails :unknown_part
 }
+
+test "a delivery takes no target" {
+  expect parse(each("otto deliver", "O D")) == :deliver([:otto])
+  expect parse("all deliver") == :deliver([:mina, :otto, :priya])
+  expect parse("otto deliver thierry") fails :extra_words
+}
+
+test "a single letter still means a programmer, or all of them" {
+  expect parse("p t") == :assign([:priya], :tests(none))
+  expect parse("a t") == :assign([:mina, :otto, :priya], :tests(none))
+  expect parse("d") == :plain(:deal)
+}

@@ -174,3 +174,103 @@ test "a promise that was kept is listed, and scores three points" {
   expect review.contains("* Mrs. Pym, accounts by week 6: kept.")
   expect review.contains("Promises kept 1 x 3 3 ")
 }
+
+const nothing_to_deliver: Text = "There's nothing to deliver yet.\n"
+const one_person: Text = "One person can carry a disk.\n"
+
+// Plays game 1 until the part that Thierry was promised is in the post.
+fn with_part_posted() -> Session {
+  var session = Session.new(1)
+  _ = session.play("ship, {weeks(3)} deal, next, ship")
+  session
+}
+
+test "a delivery is refused until the promise is in the post, whoever is sent" {
+  var session = Session.new(1)
+  for lines in ["", "ship, {weeks(3)}", "deal", "next"] {
+    expect session.play("{lines}, otto deliver") == nothing_to_deliver
+    expect session.play("all deliver") == nothing_to_deliver
+  }
+}
+
+test "one person delivers to the baker alone, and then goes back to their job" {
+  var session = with_part_posted()
+  expect session.play("all deliver") == one_person
+  plan = session.play("otto deliver")
+  expect unwrapped(plan)
+    == "Next week: Mina builds ovens Otto delivers to Thierry Priya builds pantry"
+  expect session.play("mina deliver") == one_person
+  expect session.play("otto deliver") == plan
+
+  report = session.play("next")
+  expect report.contains("Otto called on Thierry with a disk")
+  expect report.contains("You KEPT your promise to Thierry.")
+  expect report.contains("$64,780 (") and report.contains(" Otto builds ")
+  customers = unwrapped(session.play("customers"))
+  expect customers.contains("Thierry 0.2 ") and customers.contains("Mrs. Pym 0.1 ")
+  expect session.play("otto deliver") == nothing_to_deliver
+  expect unwrapped(session.play("quit")).contains("Promises kept 1 x 3 3 ")
+}
+
+test "a cure that's delivered brings the usual postcard" {
+  var session = with_cure_promised()
+  expect session.play("otto tests money, next").contains("complaint 2 (ready to ship).")
+  report = session.play("ship, otto deliver, next")
+  expect session.game.market.customers[:voss].version == 2
+  expect report.contains("A postcard from Ms. Voss, about complaint 2")
+  expect report.contains("You KEPT your promise to Ms. Voss.")
+  expect report.contains("$56,700 (") and report.contains(" Otto tests storage\n")
+}
+
+test "a release from before the fault was planted is no cure to deliver" {
+  var session = with_cure_promised()
+  expect not session.game.market.releases[0].build.faults.has(session.game.complaints()[1].fault)
+  expect session.play("otto deliver") == nothing_to_deliver
+  expect session.play("otto tests money, next, otto deliver") == nothing_to_deliver
+  expect with_cure_promised().play("priya complaint 2, next, ship, otto deliver")
+    == nothing_to_deliver
+}
+
+test "a job for the courier calls the trip off, unless it's refused" {
+  var session = with_part_posted()
+  expect session.play("otto deliver, mina tests, otto features vans, status")
+    .contains("Otto delivers to Thierry")
+  expect not session.play(each("otto tests", "all features")).contains("delivers")
+  expect session.play("mina deliver").contains("Mina delivers to Thierry")
+}
+
+test "a named target waits for the courier" {
+  var session = with_part_posted()
+  (job, task) = each(
+    ("features pantry", "builds pantry"),
+    ("tests money", "tests money"),
+    ("cleanup clock", "cleans up clock"),
+    ("complaint 1 in clock", "chases complaint 1 in clock"),
+  )
+  expect session.play("otto {job}, otto deliver, next").contains(" Otto {task}\n")
+}
+
+test "a courier chooses afresh if a colleague has dealt with their target" {
+  var session = with_part_posted()
+  (job, deed, task) = each(
+    ("cleanup clock", "Priya cleaned up clock", "cleans up money"),
+    ("complaint 1", "FIXED", "has NOTHING TO DO"),
+  )
+  report = unwrapped(session.play("otto {job}, priya {job}, otto deliver, next"))
+  expect report.contains(deed) and report.contains(" Otto {task} ")
+}
+
+test "a delivery and a house call don't both install the same disk" {
+  var session = with_cure_promised()
+  _ = session.play("otto tests money, next, ship")
+  expect session.play("mina complaint 2").contains("Mina makes a house call for complaint 2")
+  expect unwrapped(session.play("otto deliver, next")).contains("Otto found the job already done")
+  expect session.game.ledger.kept_count() == 1
+}
+
+test "a courier whose own house call is made needless doesn't go back to it" {
+  var session = with_cure_promised()
+  report = session.play("otto tests money, next, ship, otto complaint 2, otto deliver, next")
+  expect session.game.complaints()[1].status == :closed
+  expect report.contains(" Otto chases complaint ") and not report.contains("chases complaint 2")
+}

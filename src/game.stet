@@ -4,7 +4,7 @@ import ./complaints { Complaint }
 import ./events { Entry, Event, Work }
 import ./forecast
 import ./market { Letter, Market, News, Release }
-import ./planning { Duty, Job, Lead }
+import ./planning { Duty, Job, Lead, Trip }
 import ./product { Part, Web }
 import ./promises { Ledger }
 import ./team { Programmer }
@@ -24,6 +24,7 @@ pub type Game {
   pub readonly diary: List<Entry>,
   pub readonly ledger: Ledger,
   jobs: Map<Programmer, Job>,
+  trip: Trip? = none,
 }
   claim @cash >= 0
 
@@ -136,6 +137,8 @@ pub type Refusal =
   | already_shipped
   | unfinished
   | no_request
+  | nothing_to_deliver
+  | too_many_couriers
 
 pub fn Game.new(seed: u32) -> Game {
   claim result.week == 0 and result.cash == 26 * payroll
@@ -155,7 +158,7 @@ pub fn Game.new(seed: u32) -> Game {
 
 pub fn Game.complaints(self) -> List<Complaint> { complaints.all(@market, @workshop) }
 
-pub fn Game.plan(self) -> List<Duty> { planning.plan(@jobs, @workshop, @complaints()) }
+pub fn Game.plan(self) -> List<Duty> { planning.plan(@jobs, @workshop, @complaints(), @trip) }
 
 pub fn Game.can_pay_wages(self) -> Bool { @cash >= payroll }
 
@@ -164,6 +167,7 @@ pub fn Game.assign(edit self, team: [Programmer], job: Job) {
 
   if @objection(job) is some(refusal) { fail refusal }
   for who in team { @jobs[who] = job }
+  if @trip is some(trip) and team.has(trip.courier) { @trip = none }
 }
 
 fn Game.objection(self, job: Job) -> Refusal? {
@@ -192,6 +196,15 @@ fn Game.objection_to(self, lead: Lead) -> Refusal? {
 pub fn Game.deal(edit self) {
   if @ledger.waiting is none { fail Refusal.no_request }
   @ledger.accept()
+}
+
+// Books next week's house call on the baker who has a promise.
+pub fn Game.send_courier(edit self, team: [Programmer]) {
+  promise = @ledger.standing else fail Refusal.nothing_to_deliver
+  if promise.wish.readiness(@market, @workshop) != :in_the_post { fail Refusal.nothing_to_deliver }
+  [courier] = team else fail Refusal.too_many_couriers
+  if @trip is some(trip) and trip.courier != courier { fail Refusal.too_many_couriers }
+  @trip = Trip { courier, host: promise.from }
 }
 
 // Posts a disk to every customer. Nobody has it yet when this returns.
@@ -270,6 +283,7 @@ pub fn Game.next_week(edit self) {
 
   if not @can_pay_wages() { fail Refusal.no_cash_for_payroll }
   duties = @plan()
+  old_inbox = @complaints()
   @cash -= payroll
   @week += 1
 
@@ -291,13 +305,21 @@ pub fn Game.next_week(edit self) {
     proof records_add_up(old self, before, self)
   }
 
+  @trade()
+  @ledger.take_request(@week, @cash, @market, @workshop)
+
+  // This comes after the customers' week, since their installs can close a courier's complaint.
+  @renew_jobs(duties, old_inbox)
+}
+
+fn Game.renew_jobs(edit self, duties: [Duty], old_inbox: [Complaint]) {
   inbox = @complaints()
   for duty in duties {
     @jobs[duty.who] = planning.next_job(@jobs[duty.who], duty.task, inbox)
   }
 
-  @trade()
-  @ledger.take_request(@week, @cash, @market, @workshop)
+  trip = @trip.take() else return
+  @jobs[trip.courier] = planning.job_after_trip(@jobs[trip.courier], duties, old_inbox, inbox)
 }
 
 fn Game.work_on(edit self, duty: Duty) {
@@ -355,6 +377,11 @@ fn Game.carry_out(edit self, duty: Duty) -> Work {
       :uninstalled(bakers) = @complaints()[number - 1].status else return :not_needed
       @hear(@market.visit(bakers))
       :visited(bakers)
+    }
+    :deliver(baker) => {
+      if @market.customers[baker].version == @market.releases.size - 1 { return :not_needed }
+      @hear(@market.visit([baker]))
+      :visited([baker])
     }
     :idle => :idled
   }

@@ -1,6 +1,7 @@
 // Turns each programmer's standing job into a task for the coming week. It goes only by what the
 // player can see, and never by a hidden fault.
-import ./complaints { Complaint }
+import ./bakers { Baker }
+import ./complaints { Complaint, Status }
 import ./forecast
 import ./product { Part }
 import ./team { Programmer }
@@ -18,23 +19,33 @@ pub type Task =
   | clean(Part)
   | investigate(Lead)
   | visit(number: Int)
+  | deliver(Baker)
   | idle
 
 pub data Duty { who: Programmer, task: Task }
 
+// A delivery, which takes the place of the courier's job for one week.
+pub data Trip { courier: Programmer, host: Baker }
+
 // Returns a duty for each programmer, in the order that they work. Those who choose for themselves
 // keep out of the others' way.
-pub fn plan(jobs: Map<Programmer, Job>, workshop: Workshop, inbox: [Complaint]) -> List<Duty> {
+pub fn plan(
+  jobs: Map<Programmer, Job>,
+  workshop: Workshop,
+  inbox: [Complaint],
+  trip: Trip? = none,
+) -> List<Duty> {
   // Nobody is sent to build a part that's blocked on Friday, or that they'd find finished.
   claim every at, duty in result {
     if duty.task is :build(part) { forecast.is_in_store(workshop, result[..at], part) }
   }
 
-  var taken = jobs.values().filter_map(job => named_task(job, workshop, inbox, []))
+  var taken =
+    jobs.filter_map((who, job) => errand(who, trip) else named_task(job, workshop, inbox, []))
   var duties = List<Duty>()
   for who, job in jobs {
-    task =
-      named_task(job, workshop, inbox, duties) else chosen_task(job, workshop, inbox, duties, taken)
+    given = errand(who, trip) else named_task(job, workshop, inbox, duties)
+    task = given else chosen_task(job, workshop, inbox, duties, taken)
     taken.push(task)
     duties.push(Duty { who, task })
   }
@@ -52,8 +63,29 @@ pub fn next_job(job: Job, task: Task, inbox: [Complaint]) -> Job {
     :investigate(lead) if inbox[lead.number - 1].status == :open =>
       :complaints(Lead { number: lead.number })
     :investigate(_) | :visit(_) => :complaints(none)
-    :idle => job
+    :deliver(_) | :idle => job
   }
+}
+
+// Returns the job that a courier comes back to, given the week's duties and the inbox before and
+// after them. A builder's needs no change, since the plan passes over a finished part.
+pub fn job_after_trip(job: Job, duties: [Duty], before: [Complaint], after: [Complaint]) -> Job {
+  match job {
+    :cleanup(some(part)) if duties.any(duty => duty.task == :clean(part)) => :cleanup(none)
+    :complaints(some(lead))
+      if has_moved_on(before[lead.number - 1].status, after[lead.number - 1].status) =>
+        :complaints(none)
+    :features(_) | :tests(_) | :cleanup(_) | :complaints(_) => job
+  }
+}
+
+// A house call is still needed while anyone is waiting for it.
+fn has_moved_on(before: Status, after: Status) -> Bool {
+  if before is :uninstalled(_) { after is not :uninstalled(_) } else { after != before }
+}
+
+fn errand(who: Programmer, trip: Trip?) -> Task? {
+  if trip is some(booked) and booked.courier == who { :deliver(booked.host) } else { none }
 }
 
 fn named_task(job: Job, workshop: Workshop, inbox: [Complaint], earlier: [Duty]) -> Task? {
@@ -113,7 +145,9 @@ fn house_call(inbox: [Complaint], taken: [Task]) -> Task? {
   hosts = inbox
     .filter(complaint => taken.has(:visit(complaint.number)))
     .flat_map(complaint => complaint.waiting())
-  needed =
-    try inbox.first_where(complaint => complaint.waiting().any(baker => not hosts.has(baker)))
+  needed = try inbox.first_where(complaint => {
+    complaint.waiting().any(baker => not hosts.has(baker) and not taken.has(:deliver(baker)))
+  })
+
   :visit(needed.number)
 }

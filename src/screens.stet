@@ -81,6 +81,7 @@ fn intention(task: Task) -> Text {
       "chases complaint {lead.number}{if lead.hunch is some(part) { " in {part.name}" } else { "" }}"
     }
     :visit(number) => "makes a house call for complaint {number}"
+    :deliver(baker) => "delivers to {baker.title}"
     :idle => "has NOTHING TO DO"
   }
 }
@@ -143,5 +144,7 @@ pub fn refusal(reason: Refusal) -> Text {
     :postage_takes_wages => "The stamps would leave too little for next week's wages."
     :already_shipped => "You've shipped once this Friday, and the post office has closed."
     :no_request => "Nobody is waiting for an answer."
+    :nothing_to_deliver => "There's nothing to deliver yet."
+    :too_many_couriers => "One person can carry a disk."
   })
 }

@@ -45,6 +45,10 @@ fn Session.obey(edit self, command: Command) -> Text {
       @game.assign(team, job)
       screens.plan(@game)
     }
+    :deliver(team) => {
+      @game.send_courier(team)
+      screens.plan(@game)
+    }
     :plain(:next) => {
       @game.next_week()
       news.report(@game) + screens.status(@game)
