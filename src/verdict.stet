@@ -39,8 +39,8 @@ pub fn score(game: Game, build: Build) -> Int {
 }
 
 pub table stars(score: Int, is_complete: Bool) -> Int {
-  80.. | true => 5
-  65.. | true => 4
+  90.. | true => 5
+  70.. | true => 4
   40.. | true => 3
   15.. | _    => 2
   _    | _    => 1

@@ -18,10 +18,10 @@ test stars {
   15, true => 2
   39, true => 2
   40, true => 3
-  64, true => 3
-  65, true => 4
-  79, true => 4
-  80, true => 5
+  69, true => 3
+  70, true => 4
+  89, true => 4
+  90, true => 5
 }
 
 test "the reviewer counts what's on the disk that they were sent" (seed: u32, launches: Bool) {
