@@ -1,5 +1,5 @@
 import ./builds { Build }
-import ./notebook { Notebook }
+import ./notebook { Ending, Notebook }
 import ./planning { Lead }
 import ./product { Part }
 import ./reading { unwrapped }
@@ -42,9 +42,14 @@ expect route(Symptom { fault: :noon, trail: [:clock, :calendar, :vans] })
 test "every life story agrees with what was printed during the game" (seed: u32, launches: Bool) {
   set_time_limit(120s)
   var birth_weeks = Map.of(Game.new(seed).workshop.bugs, bug => (bug.fault, 0))
-  (played, notes) = notebook.follow(seed, (_, so_far, game) => {
+  var (played, notes) = notebook.follow(seed, (_, so_far, game) => {
     for bug in game.workshop.bugs { _ = birth_weeks.get_or_insert(bug.fault, so_far.week) }
   })
+
+  // A promise that still stands is broken before the stories are told.
+  if played.game.ledger.standing is some(promise) {
+    notes.endings.push(Ending { week: notes.week, baker: promise.from, is_kept: false })
+  }
 
   var session = copy played
   review = session.respond(if launches { "launch" } else { "quit" })

@@ -16,6 +16,9 @@ pub data Chore { week: Int, who: Programmer, text: Text }
 pub data Letter { week: Int, from: Baker, number: Int, fault: Fault, seen_in: Part, cancels: Bool }
 pub data Postcard { week: Int, from: Baker, number: Int }
 
+// What a report says became of a promise.
+pub data Ending { week: Int, baker: Baker, is_kept: Bool }
+
 pub type Finding = innocent | pointer(Part) | lost | vanished | found
 pub data Search { week: Int, who: Programmer, number: Int, part: Part, finding: Finding }
 
@@ -29,6 +32,7 @@ pub data Notebook {
   searches: List<Search> = [],
   letters: List<Letter> = [],
   postcards: List<Postcard> = [],
+  endings: List<Ending> = [],
 }
 
 // Plays a random game. After each week, `check` gets the notes from before it, those from after it,
@@ -36,14 +40,17 @@ pub data Notebook {
 pub fn follow(seed: u32, check: fn(Notebook, Notebook, Game)) -> (Session, Notebook) {
   var notes = Notebook {}
   session = players.play_at_random(seed, (_, line, game, reply) => {
-    if line == "ship" and reply.contains("release notes") { notes.disks.push(notes.disk(game)) }
-    if line != "next" { return }
     before = copy notes
-    notes.read_report(reply)
-    check(before, notes, game)
+    notes.read(line, game, reply)
+    if line == "next" { check(before, notes, game) }
   })
 
   (session, notes)
+}
+
+pub fn Notebook.read(edit self, line: Str, game: Game, reply: Str) {
+  if line == "ship" and reply.contains("release notes") { @disks.push(@disk(game)) }
+  if line == "next" { @read_report(reply) }
 }
 
 // Returns what a disk would hold if it were made today.
@@ -67,7 +74,9 @@ pub fn Notebook.is_exposed(self, baker: Baker, fault: Fault) -> Bool {
 
 pub fn Notebook.subscribers(self) -> List<Baker> {
   Baker.all.filter(baker => {
-    @runs.has(baker) and not @letters.any(letter => letter.from == baker and letter.cancels)
+    @runs.has(baker)
+      and not @letters.any(letter => letter.from == baker and letter.cancels)
+      and not @endings.any(ending => ending.baker == baker and not ending.is_kept)
   })
 }
 
@@ -88,8 +97,17 @@ fn Notebook.read_report(edit self, report: Str) {
   expect report.contains("== Friday of week {@week} ==")
   for block in report.split_text("\n\n") {
     for bullet in block.split_text("\n  * ").list()[1..] { @read_bullet(unwrapped(bullet)) }
-    if block.starts_with("  .-- ") { @read_sheet(unwrapped(block)) }
+    if block.starts_with("  * You ") { @read_ending(unwrapped(block)) }
+    if block.starts_with("  .-- ") and not block.contains("A note") {
+      @read_sheet(unwrapped(block))
+    }
   }
+}
+
+fn Notebook.read_ending(edit self, text: Str) {
+  [baker] = Baker.all.filter(baker => text.ends_with(" your promise to {baker.title}."))
+    else panic("no baker: {text}")
+  @endings.push(Ending { week: @week, baker, is_kept: text.contains("KEPT") })
 }
 
 fn Notebook.read_bullet(edit self, text: Str) {

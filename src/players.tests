@@ -82,6 +82,10 @@ fn random_line(edit rng: Rng) -> Text {
     "next",
     "ship",
     "ship",
+    "deal",
+    "deal",
+    "{who} deliver",
+    "{who} deliver",
     pick(edit rng, [
       "map",
       "inbox",

@@ -53,7 +53,8 @@ test "the map, the customers and the status agree with the reports" (seed: u32) 
     }
 
     takings += 120 * subscribers.size
-    cash = 78_000 - 3000 * notes.week - 400 * notes.disks.size + takings
+    rewards = 1500 * notes.endings.count(ending => ending.is_kept)
+    cash = 78_000 - 3000 * notes.week - 400 * notes.disks.size + takings + rewards
     unsolved =
       Set.of(notes.letters.map(letter => letter.fault)).count(fault => notes.fix_of(fault) is none)
     summary = status(game)

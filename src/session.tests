@@ -31,7 +31,7 @@ test "each printed letter describes a fault in its writer's version, seen at or 
     letters = unwrapped(reply)
       .split_text(".-- ")
       .list()[1..]
-      .filter(sheet => not sheet.starts_with("A postcard"))
+      .filter(sheet => not sheet.starts_with("A postcard") and not sheet.starts_with("A note"))
     expect letters.size == after.market.letters.size - before.market.letters.size
     for letter in letters {
       [writer] = Baker.all.filter(baker => letter.contains("from {baker.title} ("))
@@ -103,6 +103,7 @@ fn is_unchanged(before: Game, after: Game) -> Bool {
   after.week == before.week
     and after.cash == before.cash
     and after.plan() == before.plan()
+    and after.ledger == before.ledger
     and after.workshop.bugs == before.workshop.bugs
     and after.market.releases == before.market.releases
 }
@@ -145,6 +146,7 @@ test "the pile of letters has just those that came in, under their weeks" (seed:
     if after.week == before.week { return }
     sheets = reply.split_text("\n\n")
       .filter(block => block.starts_with("  .-- ") and not block.contains("A postcard"))
+      .filter(block => not block.contains("A note"))
     if not sheets.is_empty() { pile.add("\nWeek {after.week}\n") }
     for sheet in sheets { pile.add("\n{sheet}\n") }
   })

@@ -34,7 +34,9 @@ test "the reviewer counts what's on the disk that they were sent" (seed: u32, la
   disk = sent else return
 
   added = disk.parts.size - 4
-  loyal = notes.subscribers().size
+  let_down = played.game.ledger.standing?.from
+  loyal = notes.subscribers().count(baker => baker != let_down)
+  kept = notes.endings.count(ending => ending.is_kept)
   lurking = disk.faults.count(fault => fault.kind == :timing and disk.logged.has(fault.part))
   met = disk.faults.size - lurking
   expect review.contains("reviews Crumb {if launches { "1.0" } else { "0.{notes.disks.size}" }} =")
@@ -42,7 +44,10 @@ test "the reviewer counts what's on the disk that they were sent" (seed: u32, la
   expect review.contains("ran into {met} x -4 ")
     and review.contains("behind logging {lurking} x -2 ")
   expect review.contains("down by logging {disk.logged.size} x -1 ")
-  expect review.contains("SCORE {5 * (added + loyal) - 4 * met - 2 * lurking - disk.logged.size} [")
+  expect review.contains("Promises kept {kept} x 3 ")
+  expect review.contains(
+    "SCORE {5 * (added + loyal) + 3 * kept - 4 * met - 2 * lurking - disk.logged.size} ["
+  )
 }
 
 test "a finished product's review counts the weeks of wages that are left" (
