@@ -6,7 +6,7 @@ import ./forecast
 import ./market { Letter, Market, News, Release }
 import ./planning { Duty, Job, Lead, Trip }
 import ./product { Part, Web }
-import ./promises { Ledger }
+import ./promises { Ledger, Request }
 import ./team { Programmer }
 import ./workshop { Evidence, Stamp, Workshop }
 
@@ -69,11 +69,46 @@ pub type Game {
   claim every pub method { Market.pass_week.calls.size == @week - old @week }
   claim every pub method { @week != old @week or market.is_nobody_given_a_turn() }
 
+  // A new game's ledger is in order, and it stays so from Friday to Friday.
+  claim every pub method {
+    if promises.is_in_order(old @ledger, old @week) { promises.is_in_order(@ledger, @week) }
+  }
+
+  // Each promise ends just once.
+  claim every pub method {
+    if promises.is_in_order(old @ledger, old @week) { promises.keeps_account(old @ledger, @ledger) }
+  }
+
+  // A promise is kept only if its baker runs what they asked for by the due Friday.
+  claim every pub method {
+    if promises.is_in_order(old @ledger, old @week)
+        and promises.was_just_kept(old @ledger, @ledger) {
+      old @ledger.standing is some(promise)
+        and @week <= promise.due
+        and promises.is_satisfied(@market, promise)
+    }
+  }
+
 // What the customers would make of a week if the studio were shut.
 spec fn left_alone(before: Market, week: Int) -> Market {
   var after = copy before
   _ = after.pass_week(week)
   after
+}
+
+// The week has settled the promise just if its baker is satisfied or gone, and one who isn't
+// satisfied by the due week is gone.
+spec fn is_settled_fairly(before: Game, after: Game) -> Bool {
+  promise = before.ledger.standing else return after.ledger.standing is none
+  is_kept = promises.is_satisfied(after.market, promise)
+  is_gone = not after.market.has_subscriber(promise.from)
+  promises.was_just_kept(before.ledger, after.ledger) == is_kept
+    and (after.ledger.standing is none) == (is_kept or is_gone)
+    and (after.week < promise.due or is_kept or is_gone)
+}
+
+spec fn reward_between(before: Game, after: Game) -> Int {
+  if promises.was_just_kept(before.ledger, after.ledger) { 1500 } else { 0 }
 }
 
 // What was added to the diary accounts for what became of the customers.
@@ -142,6 +177,7 @@ pub type Refusal =
 
 pub fn Game.new(seed: u32) -> Game {
   claim result.week == 0 and result.cash == 26 * payroll
+  claim promises.is_in_order(result.ledger, 0)
 
   web = Web.new(seed)
   Game {
@@ -194,12 +230,17 @@ fn Game.objection_to(self, lead: Lead) -> Refusal? {
 
 // Promises what the waiting request asks for.
 pub fn Game.deal(edit self) {
+  claim fails == (old @ledger.waiting is none)
+  claim if fails { identical(self, old self) } else { @ledger.standing == old @ledger.waiting }
+
   if @ledger.waiting is none { fail Refusal.no_request }
   @ledger.accept()
 }
 
 // Books next week's house call on the baker who has a promise.
 pub fn Game.send_courier(edit self, team: [Programmer]) {
+  claim if fails { identical(self, old self) }
+
   promise = @ledger.standing else fail Refusal.nothing_to_deliver
   if promise.wish.readiness(@market, @workshop) != :in_the_post { fail Refusal.nothing_to_deliver }
   [courier] = team else fail Refusal.too_many_couriers
@@ -245,14 +286,27 @@ pub fn Game.launch(self) -> Build {
 }
 
 // A promise that stands when the game ends is broken.
-pub fn Game.wind_up(edit self) { @ledger.abandon(@week, edit @market) }
+pub fn Game.wind_up(edit self) {
+  claim if old @ledger.standing is some(promise) {
+    @ledger.standing is none
+      and not promises.was_just_kept(old @ledger, @ledger)
+      and not @market.has_subscriber(promise.from)
+  } else {
+    identical(self, old self)
+  }
+
+  @ledger.abandon(@week, edit @market)
+}
 
 pub fn Game.next_week(edit self) {
   claim fails == (old @cash < payroll)
   claim if fails { identical(self, old self) }
   claim if succeeds {
-    @week == old @week + 1 and @cash == old @cash - payroll + @market.income()
+    @week == old @week + 1
+      and @cash == old @cash - payroll + @market.income() + reward_between(old self, self)
   }
+
+  claim if succeeds { is_settled_fairly(old self, self) }
 
   // However many customers there are, the cash runs down, so every game ends.
   claim if succeeds { @cash < old @cash }
@@ -261,8 +315,8 @@ pub fn Game.next_week(edit self) {
   claim @market.releases == old @market.releases
 
   // Nor does it make any difference to a customer, unless someone takes them a posted disk.
-  claim if succeeds and (every duty in old @plan() { duty.task is not :visit(_) }) {
-    identical(@market, left_alone(old @market, @week))
+  claim if succeeds and (every duty in old @plan() { duty.task is not :visit(_) | :deliver(_) }) {
+    promises.is_left_as(left_alone(old @market, @week), old @ledger.standing, @week, @market)
   }
 
   // Customers take their turns in the market's week, and at no other time.
@@ -305,6 +359,11 @@ pub fn Game.next_week(edit self) {
     proof records_add_up(old self, before, self)
   }
 
+  prove identical(@ledger, old @ledger)
+  prove if every duty in duties { duty.task is not :visit(_) | :deliver(_) } {
+    identical(@market, old @market)
+  }
+
   @trade()
   @ledger.take_request(@week, @cash, @market, @workshop)
 
@@ -328,7 +387,7 @@ fn Game.work_on(edit self, duty: Duty) {
   claim forecast.is_effect_of(duty, old @workshop, @workshop)
   claim is_recorded(old self, self)
   claim workshop.keeps_history(old @workshop.bugs, @workshop.bugs)
-  claim duty.task is :visit(_) or identical(@market, old @market)
+  claim duty.task is :visit(_) | :deliver(_) or identical(@market, old @market)
   claim every at in old @diary.size..@diary.size { agrees_with(@market.letters, @diary[at].event) }
 
   work = @carry_out(duty)
@@ -340,7 +399,7 @@ fn Game.work_on(edit self, duty: Duty) {
 // The customers use the product for a week, a promise may be settled, and those who are left pay.
 fn Game.trade(edit self) {
   claim is_recorded(old self, self)
-  claim identical(@market, left_alone(old @market, @week))
+  claim promises.is_left_as(left_alone(old @market, @week), old @ledger.standing, @week, @market)
   claim every at in old @diary.size..@diary.size { @diary[at].event is :heard(_) }
 
   @hear(@market.pass_week(@week))
@@ -357,6 +416,7 @@ fn Game.carry_out(edit self, duty: Duty) -> Work {
 
   // A house call brings the disk to its hosts, and to nobody else.
   claim if result is :visited(hosts) { market.are_just_updated(hosts, old @market, @market) }
+  claim if duty.task is :deliver(baker) { market.are_just_updated([baker], old @market, @market) }
 
   stamp = Stamp { week: @week, who: duty.who }
   match duty.task {

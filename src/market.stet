@@ -101,6 +101,16 @@ pub spec fn are_just_updated(bakers: [Baker], before: Market, after: Market) -> 
   }
 }
 
+// The baker has left, and nothing else has changed.
+pub spec fn is_just_cancelled(baker: Baker, before: Market, after: Market) -> Bool {
+  identical(after, Market { ..before, customers: after.customers })
+    and before.customers.get(baker) is some(was)
+    and after.customers.get(baker) == Customer { ..was, patience: 0 }
+    and (every other: Baker {
+      other == baker or after.customers.get(other) == before.customers.get(other)
+    })
+}
+
 // Thanks come from someone who had complained of the fault, and ran it, and now doesn't.
 pub spec fn are_thanks_earned(news: [News], before: Market, after: Market) -> Bool {
   every baker: Baker, fault: Fault {

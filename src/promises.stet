@@ -36,6 +36,66 @@ pub type Ledger {
   askers: List<Baker> = [],  // This has an entry for every request so far.
 }
 
+// On this Friday, no promise is overdue, and no request could take the place of one. Each promise
+// has a due week of its own, so none is in the ledger twice.
+pub spec fn is_in_order(ledger: Ledger, week: Int) -> Bool {
+  (if ledger.waiting is some(request) {
+    ledger.standing is none and week % 3 == 0 and request.due == week + 3
+  })
+    and (if ledger.standing is some(promise) {
+      week < promise.due <= week + 3 and promise.due % 3 == 0
+    })
+    and (every ended in ledger.settled {
+      ended.promise.due <= week + 3
+        and (if (ledger.waiting else ledger.standing) is some(next) {
+          ended.promise.due < next.due
+        })
+    })
+    and (every at in 0..ledger.settled.size, earlier in 0..at {
+      ledger.settled[earlier].promise.due < ledger.settled[at].promise.due
+    })
+}
+
+// A promise stands as it was made until it's settled, and nothing else is ever settled.
+pub spec fn keeps_account(before: Ledger, after: Ledger) -> Bool {
+  promise = before.standing else return after.settled == before.settled
+  if after.standing is not none {
+    return after.standing == promise and after.settled == before.settled
+  }
+
+  after.settled.last() is some(ended)
+    and ended.promise == promise
+    and after.settled == before.settled + [ended]
+}
+
+pub spec fn was_just_kept(before: Ledger, after: Ledger) -> Bool {
+  after.settled.size > before.settled.size and after.settled.last()?.outcome == :kept
+}
+
+// The baker is still a subscriber, and runs a version with the part, or without the fault.
+pub spec fn is_satisfied(market: Market, promise: Request) -> Bool {
+  market.customers.get(promise.from) is some(customer)
+    and customer.patience > 0
+    and market.releases.get(customer.version) is some(release)
+    and match promise.wish {
+      :part(part) => release.build.parts.has(part)
+      :cure(fault) => not release.build.faults.has(fault)
+    }
+}
+
+// Settling leaves the market as it was, but for a baker who leaves because their promise is due.
+pub spec fn is_left_as(before: Market, standing: Request?, week: Int, after: Market) -> Bool {
+  opaque
+  if standing is some(promise)
+      and week >= promise.due
+      and before.has_subscriber(promise.from)
+      and not is_satisfied(before, promise) {
+    market.is_just_cancelled(promise.from, before, after)
+  } else {
+    identical(after, before)
+  }
+}
+
 pub fn Ledger.new() -> Ledger { Ledger {} }
 
 pub fn Ledger.accept(edit self) {
@@ -46,6 +106,8 @@ pub fn Ledger.accept(edit self) {
 
 // Ends the standing promise, if this week decides it. Returns what its baker pays.
 pub fn Ledger.settle(edit self, week: Int, edit market: Market) -> Int {
+  claim is_left_as(old market, old @standing, week, market)
+
   promise = @standing else return 0
   outcome = outcome_of(promise, week, market) else return 0
   @close(Settlement { week, promise, outcome }, edit market)

@@ -32,8 +32,13 @@ pub fn Session.respond(edit self, line: Str) -> Text {
 fn Session.obey(edit self, command: Command) -> Text {
   claim if fails { identical(self, old self) }
 
-  // Looking at a page is free.
-  claim command is :assign(_, _) | :plain(:next | :ship) or identical(@game, old @game)
+  // Looking at a page is free, and so is ending the game unless a promise stands.
+  claim command is :assign(_, _) | :deliver(_) | :plain(:next | :ship | :deal)
+    or (command is :plain(:launch | :quit) and old @game.ledger.standing is not none)
+    or identical(@game, old @game)
+
+  // No promise outlasts the game.
+  claim if succeeds and command is :plain(:launch | :quit) { @game.ledger.standing is none }
 
   // The game ends just when the player launches or quits.
   claim if succeeds {
