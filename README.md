@@ -19,6 +19,8 @@ Each Friday, give out jobs, perhaps `ship`, and type `next`. WHO is `mina`, `ott
 | `WHO cleanup [PART]` | Clears the mess that breeds faults, and takes out the part's logging. |
 | `WHO complaints [N]` | Follows a complaint down the web, adding logging. If the fix is posted already, installs it in person. |
 | `WHO complaint N in PART` | Looks straight in the part that you suspect. |
+| `deal` | Promises what a baker has asked for. |
+| `WHO deliver` | Spends a week installing the latest release for the baker who has your promise. |
 | `next` | Works a week, for $3,000. Each customer pays $120. |
 | `ship` | Posts a release, for $400, unless that would take next week's wages. Customers install it when they get round to it. |
 | `launch`, `quit` | Ends the game, with every bug's life story and a score. |
@@ -37,6 +39,33 @@ mystery, try this:
       * Priya took up complaint 2. With logging in money, it VANISHED. It works
         perfectly while anyone watches.
 
+## Promises
+After weeks 3, 6, 9 and so on, if you have at least $9,000, a subscriber asks for something that's
+due three weeks later. Weeks 6, 12, 18 and so on prefer a cure, and the others a part. Failing that
+it's the other kind, or no request.
+- **A part** is the least built on the map that's neither blocked nor done, and the last if they tie.
+  It's asked for by whoever has made fewest requests, and the first in `customers` if they tie.
+- **A cure** is for the newest letter from a subscriber about an unsolved complaint, and its writer asks.
+
+The request lapses at `next`, at no cost. If you type `deal`, the status shows the promise as "not
+ready", then "ready to ship" once the part is finished or the fault is fixed, and "in the post" once
+a release has that. From then on you can hope that the baker installs it, or send one person with
+`WHO deliver`. Afterwards they go back to their job, and choose afresh if its target was dealt with.
+Giving them a job before `next` calls the trip off.
+
+A promise is judged at the end of each week, after the letters and before the fees:
+- If the baker has cancelled, it's broken.
+- Otherwise, if the version that they run has the part, or is free of the fault, it's kept, and they
+  pay $1,500. Logging that hides the fault isn't enough.
+- Otherwise, if it's due, it's broken, and they cancel.
+
+**A disk posted on the due Friday is too late,** since that week is over. For a promise that's due in
+week 6, ship by Friday of week 5.
+
+A promise that stands when the game ends is broken, and its baker is gone before the review. The
+review lists every promise, and gives 3 points for each that was kept. Five stars take 90 points, and
+four take 70. No dice decide a request or how a promise is judged.
+
 ## What's proved
 The proofs are about the game's records. They stop short of the printed words, which are tested.
 - **Complaints.** Every complaint is about a planted fault in the release that its writer runs in
@@ -47,12 +76,13 @@ The proofs are about the game's records. They stop short of the printed words, w
 - **Who gets a fix.** A customer's version changes only by installing the latest posted release, and
   each install is recorded. Posting changes nothing for any customer, and a house call nothing for
   anyone but its hosts, who gain patience only if it rids them of a fault. In a week with no house
-  call, the studio's work makes no difference to any customer. When a customer uses the product, a
+  call or delivery, the studio's work makes no difference to any customer. When a customer uses the product, a
   disk that they haven't installed makes no difference to their patience or their letter, given the
   same roll of the dice.
 - **Turns.** Each subscriber gets just one turn with the product each week, whatever disks are waiting,
   and nobody else gets any. A turn is one try of the version that they run, and moves their patience
-  by what came of it. In a week when they install nothing, it moves by just that one turn.
+  by what came of it. In a week when they install nothing, it moves by just that one turn, unless they
+  then cancel over a broken promise.
 - **Thanks.** A postcard comes only from someone who had complained of that fault, and has just
   stopped running it.
 - **Timing faults.** A timing fault vanishes whenever an investigation looks along the trail of any
@@ -62,6 +92,11 @@ The proofs are about the game's records. They stop short of the printed words, w
 - **Bugs.** A fault is planted at most once. No bug is forgotten, and no fix is undone.
 - **Builders.** Whoever the plan has building a part does build it that week. That a builder is given
   a part whenever one is left is only tested.
+- **Promises.** A week keeps a promise just when it leaves the baker a subscriber, running a version
+  with the part or without the fault, and never after the due week. Otherwise the promise is broken
+  when that baker cancels, when it's due or when the game ends, and the baker is then gone. Each
+  promise ends just once, and pays $1,500 only in the week that it's kept. A delivery installs the
+  disk for just one baker. Who asks for what, who gets a delivery and when, and the score are only tested.
 - **Cash.** You start with 26 weeks of wages. The code changes only in a week that's paid for, the
   cash falls every week and is never negative, and you can launch when it runs out. If you can pay
   for next week before `ship`, you still can after it.
@@ -74,6 +109,8 @@ Whole random games are read as a player would read them, by a model in src/noteb
   customers, release notes, and the reviewer's counts.
 - That the final review tells every bug's story, and that each of its sentences is true.
 - That customers do write, install and give thanks, and who is due a house call.
+- Requests, the status of a promise, deliveries, the bakers' notes and the review's list of promises,
+  by a second model in src/promises.tests. The job that a courier comes back to is tested by examples.
 - That week after week, a lone customer with a disk waiting fares exactly as they would with none.
 - That a programmer follows the complaint that you named, that a hunch never sends a search back up
   the web, and that the inbox's suspects always include the guilty part.

@@ -274,3 +274,17 @@ test "a courier whose own house call is made needless doesn't go back to it" {
   expect session.game.complaints()[1].status == :closed
   expect report.contains(" Otto chases complaint ") and not report.contains("chases complaint 2")
 }
+
+test "the help tells of deals and deliveries, and warns of the due Friday" {
+  var session = Session.new(1)
+  help = unwrapped(session.play("help"))
+  expect help.contains(" deal promise ") and help.contains(" WHO deliver ")
+  expect help.contains("A disk posted on the due Friday is too late")
+}
+
+test "a disk that's posted on the due Friday is too late" {
+  var session = Session.new(1)
+  expect session.play("ship, {weeks(3)} deal, {weeks(3)}").contains("You BROKE your promise")
+  expect session.play("ship, otto deliver") == nothing_to_deliver
+  expect not session.play("next").contains("your promise")
+}

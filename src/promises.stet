@@ -10,7 +10,7 @@ import ./workshop { Workshop }
 const weeks_allowed = 3
 
 // Nobody asks anything of a studio with fewer dollars than this.
-const least_cash = 9000
+pub const least_cash = 9000
 
 // What a baker pays for a promise that's kept, in dollars.
 pub const reward = 1500

@@ -5,6 +5,7 @@ import ./game { Game, Refusal, payroll, postage }
 import ./market { Market }
 import ./planning { Task }
 import ./product { Part }
+import ./promises
 import ./prose { bullet, dollars, heading, paragraph }
 import ./release_notes { version_name }
 import ./team { Programmer }
@@ -38,11 +39,22 @@ pub fn help() -> Text {
       WHO cleanup [PART]        clear out its mess and its logging
       WHO complaints [N]        follow a complaint to its cause, adding logging
       WHO complaint N in PART   look where you think that the cause is
+      deal                      promise what a baker has asked for
+      WHO deliver               take a promised disk to that baker, for one week
       next                      work until next Friday, for {dollars(payroll)} in wages
       ship                      post a release to your customers, for {dollars(postage)}
       launch                    send 1.0 to the reviewer, and end the game
       map, inbox, letters, customers, releases, status
       help, quit
+
+    Every third week, if you have {dollars(promises.least_cash)}, a baker may ask for a part or a fix
+    within three weeks. Ignoring them is free. Keep a promise, and you get {dollars(promises.reward)}
+    and 3 points. Miss it, or end the game first, and that baker cancels. They
+    have to be RUNNING it in time, and logging that hides a bug isn't a fix.
+    A disk posted on the due Friday is too late, so ship at least a week before.
+    Then hope that they install it, or send one person to deliver it. Giving that
+    person a job before "next" calls the trip off. Five stars take 90 points, and
+    four take 70.
 
     """
 }

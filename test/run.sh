@@ -15,6 +15,16 @@ grep -q 'The cash is gone' first
 grep -q 'The lives of the bugs' first
 grep -q 'reviews Crumb 1.0' first
 
+# A whole game of promises, in which both outcomes reach the review.
+{
+  printf 'ship\n'
+  for _ in $(seq 30); do printf 'next\ndeal\nship\notto deliver\n'; done
+  printf 'launch\n'
+} | "$PROGRAM" --seed 1 > out
+test "$(grep -c 'You KEPT' out)" = "$(grep -c ' by week .*: kept\.$' out)"
+grep -q ' by week .*: kept\.$' out
+grep -q ' by week .*: broken\.$' out
+
 # A game with no seed prints the one that plays it again.
 "$PROGRAM" < moves > first
 seed=$(sed -n 's/.*(game \([0-9]*\)).*/\1/p' first)
