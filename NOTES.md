@@ -1,9 +1,11 @@
 # Notes
 
 ## Open question
-- After a delivery, a programmer chooses afresh if their target "was dealt with meanwhile". Does a
-  colleague's week of tests deal with a part? For now it doesn't, since more tests can still catch
-  faults. A colleague's cleanup does.
+- May a known issue give away which part its bug is in? It's meant to be quoted just as its fix will
+  be, but that quote names the faulty part: "My saved files..." means storage, even while the inbox
+  says "It's in storage or recipes". For now rule 5 wins. The quote is the fix's if a letter saw the bug
+  in its own part, or if the inbox is down to one suspect. Otherwise it names the lowest part that a
+  letter did ("My recipe cards..."), and the rest of its words and its number are the same.
 
 ## Rules that must always hold
 1. Every complaint is about a real fault in the version that its writer runs.
@@ -20,6 +22,8 @@
 9. A player who can pay for next week before `ship` still can after it.
 10. A promise is kept only if its baker runs what they asked for by the due Friday.
 11. Each promise ends just once, and pays at most once.
+12. Every known issue is a fault that's really on that disk.
+13. `releases` shows each release's notes just as `ship` printed them, whatever has happened since.
 
 ## Other rules that a player would notice
 - Six months is a sum of money, and not a deadline. Paying customers stretch it, and posting releases
@@ -76,6 +80,9 @@
   their trip. They find the job already done if an earlier colleague's house call installed the disk.
 - While someone delivers, colleagues who choose may take their target. It's dealt with if the part is
   finished, or was cleaned up for a cleaner, or if the complaint is fixed, vanishes or closes in that
-  week. Otherwise a named test, cleanup or hunch waits for their return.
+  week. Otherwise a named test, cleanup or hunch waits for their return. A colleague's week of tests
+  doesn't deal with a named test.
 - A promise that's broken by the end of the game is listed in the review, and brings no note. Nor does
   1.0 keep it, since no baker runs that.
+- A complaint is a known issue until its fault is fixed, even if logging hides it on that disk or all
+  its writers have cancelled. Every letter about it so far counts toward its place in the list.
