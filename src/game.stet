@@ -270,7 +270,11 @@ pub fn Game.ship(edit self) {
   if @cash < postage { fail Refusal.no_cash_for_postage }
   if @can_pay_wages() and @cash - postage < payroll { fail Refusal.postage_takes_wages }
   @cash -= postage
-  @market.post(Release { week: @week, build: @workshop.snapshot() })
+  @market.post(Release {
+    week: @week,
+    build: @workshop.snapshot(),
+    complaints: @market.complaints(),
+  })
 }
 
 // Returns version 1.0. It has to be finished, unless there's no cash left to finish it with.

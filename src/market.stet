@@ -28,8 +28,13 @@ const gratitude = 3
 // A customer waits this many weeks before writing about the same fault again.
 const weeks_between_letters = 4
 
-// A version is a position in the list of releases.
-pub data Release { week: Int, build: Build }
+// A version is a position in the list of releases. Each keeps what was known when it was posted, so
+// that its notes never change.
+pub data Release {
+  week: Int,
+  build: Build,
+  complaints: List<Fault> = [],  // The first is complaint 1.
+}
 
 // One who has left stays in the books, and never comes back.
 pub data Customer { version: Size, patience: Int }

@@ -29,11 +29,11 @@ fn notes(releases: [Release], version: Int) -> Text {
   }
 
   var page = prose.heading("Crumb {version_name(version)}: release notes, week {release.week}")
-  for change in changes(before, release.build) { page.add(bullet(change)) }
+  for change in changes(before, release.build, release.complaints) { page.add(bullet(change)) }
   page
 }
 
-fn changes(before: Build, after: Build) -> List<Text> {
+fn changes(before: Build, after: Build, complaints: [Fault]) -> List<Text> {
   var lines = List<Text>()
   added = after.parts.filter(part => not before.parts.has(part))
   if not added.is_empty() {
@@ -41,7 +41,7 @@ fn changes(before: Build, after: Build) -> List<Text> {
   }
 
   for fault in before.faults {
-    if not after.faults.has(fault) { lines.push(apology(fault)) }
+    if not after.faults.has(fault) { lines.push(apology(fault) + reference(fault, complaints)) }
   }
 
   if after.logged.any(part => not before.logged.has(part)) {
@@ -57,4 +57,9 @@ fn changes(before: Build, after: Build) -> List<Text> {
 
 fn apology(fault: Fault) -> Text {
   "{excuses[Int(fault) % excuses.size]} \"My {fault.part.output} {fault.effect}.\""
+}
+
+fn reference(fault: Fault, complaints: [Fault]) -> Text {
+  at = complaints.find(fault) else return ""
+  " (complaint {at + 1})"
 }

@@ -1,11 +1,13 @@
 import ./notebook
+import ./players
 import ./product { Part }
 import ./reading
+import ./session { Session }
 
 test "the notes tell of new parts and fixed faults, and never of a live fault" {
   before = Build { parts: [:clock], faults: [:epoch, :noon], logged: [] }
   after = Build { parts: [:clock, :calendar], faults: [:noon, :leap_day], logged: [] }
-  expect changes(before, after) == [
+  expect changes(before, after, []) == [
     "NEW! Crumb now does bookings.",
     `No longer true: "My kitchen timers are dated 1 January 1970."`,
   ]
@@ -13,12 +15,12 @@ test "the notes tell of new parts and fixed faults, and never of a live fault" {
 
 test "a release that only adds a fault looks like one that changes nothing" {
   before = Build { parts: [:clock], faults: [], logged: [] }
-  expect changes(before, Build { ..before, faults: [:noon] }) == changes(before, before)
+  expect changes(before, Build { ..before, faults: [:noon] }, []) == changes(before, before, [])
 }
 
 test "the notes own up to new logging" {
   before = Build { parts: [:clock], faults: [], logged: [] }
-  expect changes(before, Build { ..before, logged: [:clock] })[0].starts_with("Added logging.")
+  expect changes(before, Build { ..before, logged: [:clock] }, [])[0].starts_with("Added logging.")
 }
 
 test "each release's notes tell just what's new on that disk, and what's gone" (seed: u32) {
@@ -47,4 +49,57 @@ test "each release's notes tell just what's new on that disk, and what's gone" (
     expect page.contains("Added logging") == disk.logged.any(part => not before.logged.has(part))
     before = disk
   }
+}
+
+// Plays lines that are separated by commas, and returns the last reply.
+fn Session.play(edit self, lines: Str) -> Text {
+  var reply = ""
+  for line in lines.split(',') { reply = @respond(line) }
+  reply
+}
+
+// Returns the bullets in this version's notes, without their wrapping.
+fn bullets(page: Str, version: Str) -> List<Text> {
+  (_, some(rest)) = page.cut_text("== Crumb {version}: release notes")
+    else panic("no notes for {version} in: {page}")
+  rest.cut_text("\n\n").0.split_text("\n  * ").list()[1..].map(item => reading.unwrapped(item))
+}
+
+const nothing_new: Text = "Various improvements. The label on the disk is a new color."
+const added_logging: Text = "Added logging. If Crumb seems slower, that's the sound of us caring."
+
+test "a fix gives the number of the complaint that it answers" {
+  var session = Session.new(19)
+  page = session.play("ship, next, next, ship, priya complaint 1, next, ship")
+  expect session.game.cash == 68_280
+  expect bullets(page, "0.3") == [
+    "NEW! Crumb now does price lists.",
+    `No longer true: "My saved files go blank if anyone is called O'Brien." (complaint 1)`,
+    added_logging,
+  ]
+}
+
+test "a complaint that comes after its fix was posted changes no notes" {
+  var session = Session.new(451)
+  fixed: List<Text> = [`Fixed a very rare case: "My saved files stop dead after 255 letters."`]
+  expect bullets(session.play("ship, all tests, next, ship"), "0.2") == fixed
+
+  report = reading.unwrapped(session.play("next"))
+  expect report.contains("NEW complaint 1, from Col. Hathersage (running 0.1)")
+  expect report.contains("stop dead after 255 letters")
+  expect bullets(session.play("releases"), "0.2") == fixed
+  expect bullets(session.play("ship"), "0.3") == [nothing_new]
+}
+
+test "`releases` repeats the notes that `ship` printed, whatever has happened since" (seed: u32) {
+  set_time_limit(120s)
+  var printed = ""
+  _ = players.play_at_random(seed, (_, line, game, reply) => {
+    if line == "ship" and reply.contains("release notes") {
+      printed.add(reply.cut_text("\n\n").0 + "\n")
+    }
+
+    expect history(game.market.releases)
+      == if printed.is_empty() { "You haven't shipped anything.\n" } else { printed }
+  })
 }
