@@ -1,7 +1,7 @@
 // The complaints desk: what the letters and the programmers' notes say about each complaint.
 import ./bakers { Baker }
 import ./faults { Fault }
-import ./market { Letter, Market }
+import ./market { KnownIssue, Letter, Market }
 import ./product { Part }
 import ./workshop { Workshop }
 
@@ -37,6 +37,20 @@ fn status(market: Market, workshop: Workshop, fault: Fault) -> Status {
   if sufferers.is_empty() { :closed } else { :uninstalled(sufferers) }
 }
 
+// Returns the unsolved complaints. The one with the most letters is first, or the lowest number if
+// they tie.
+pub fn known_issues(inbox: [Complaint], workshop: Workshop) -> List<KnownIssue> {
+  inbox
+    .filter(complaint => complaint.is_unsolved())
+    .sorted_by(complaint => (-complaint.letters.size, complaint.number))
+    .map(complaint => KnownIssue {
+      fault: complaint.fault,
+      seen_in: complaint.part_to_quote(workshop),
+    })
+}
+
+pub fn Complaint.is_unsolved(self) -> Bool { @status is :open | :vanished }
+
 // Returns the writers who have yet to install its fix, once that's posted.
 pub fn Complaint.waiting(self) -> List<Baker> {
   if @status is :uninstalled(bakers) { bakers } else { [] }
@@ -54,4 +68,12 @@ pub fn Complaint.suspects(self, workshop: Workshop) -> List<Part> {
   Part.all.filter(suspect => {
     not inquiry.cleared.has(suspect) and above.all(part => workshop.web.rests_on(part, suspect))
   })
+}
+
+// A fix is quoted in the faulty part, but finding that part is the player's job. So this goes only
+// by what the inbox shows, and comes to the faulty part once that's the only suspect or a letter
+// has named it. Lower parts are listed first.
+fn Complaint.part_to_quote(self, workshop: Workshop) -> Part {
+  if @suspects(workshop) is [culprit] { return culprit }
+  @sightings().first() else panic("a complaint has a letter")
 }

@@ -274,6 +274,7 @@ pub fn Game.ship(edit self) {
     week: @week,
     build: @workshop.snapshot(),
     complaints: @market.complaints(),
+    known_issues: complaints.known_issues(@complaints(), @workshop),
   })
 }
 

@@ -5,7 +5,7 @@ import ./bakers { Baker }
 import ./builds { Build, Symptom, Trail }
 import ./dice
 import ./faults { Fault }
-import ./product { Web }
+import ./product { Part, Web }
 
 // What each customer pays for a week, in dollars.
 pub const fee = 120
@@ -33,8 +33,13 @@ const weeks_between_letters = 4
 pub data Release {
   week: Int,
   build: Build,
-  complaints: List<Fault> = [],  // The first is complaint 1.
+  complaints: List<Fault> = [],         // The first is complaint 1.
+  known_issues: List<KnownIssue> = [],  // The most pressing is first.
 }
+
+// An unsolved complaint. The notes quote it as a symptom in this part, which may not be the faulty
+// one.
+pub data KnownIssue { fault: Fault, seen_in: Part }
 
 // One who has left stays in the books, and never comes back.
 pub data Customer { version: Size, patience: Int }

@@ -2,6 +2,7 @@
 import ./builds { Build }
 import ./faults { Fault }
 import ./market { Release }
+import ./product { Part }
 import ./prose { bullet }
 
 const excuses: List<Text> = [
@@ -10,6 +11,8 @@ const excuses: List<Text> = [
   "Following valued feedback, we have retired this feature:",
   "You need never again say:",
 ]
+
+const max_known_issues = 3
 
 pub fn version_name(version: Int) -> Text { "0.{version + 1}" }
 
@@ -30,6 +33,7 @@ fn notes(releases: [Release], version: Int) -> Text {
 
   var page = prose.heading("Crumb {version_name(version)}: release notes, week {release.week}")
   for change in changes(before, release.build, release.complaints) { page.add(bullet(change)) }
+  for admission in admissions(release) { page.add(bullet(admission)) }
   page
 }
 
@@ -55,9 +59,26 @@ fn changes(before: Build, after: Build, complaints: [Fault]) -> List<Text> {
   lines
 }
 
-fn apology(fault: Fault) -> Text {
-  "{excuses[Int(fault) % excuses.size]} \"My {fault.part.output} {fault.effect}.\""
+fn admissions(release: Release) -> List<Text> {
+  var lines = release.known_issues.first_items(max_known_issues).map(issue => {
+    "Known issue: {quote(issue.fault, issue.seen_in)}{reference(issue.fault, release.complaints)}"
+  })
+
+  rest = release.known_issues.size - lines.size
+  if rest > 0 {
+    lines.push(
+      "And {rest} more, which {if rest == 1 { "gives" } else { "give" }} Crumb its character."
+    )
+  }
+
+  lines
 }
+
+fn apology(fault: Fault) -> Text {
+  "{excuses[Int(fault) % excuses.size]} {quote(fault, fault.part)}"
+}
+
+fn quote(fault: Fault, seen_in: Part) -> Text { "\"My {seen_in.output} {fault.effect}.\"" }
 
 fn reference(fault: Fault, complaints: [Fault]) -> Text {
   at = complaints.find(fault) else return ""

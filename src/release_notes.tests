@@ -1,10 +1,9 @@
 import ./notebook
 import ./players
-import ./product { Part }
 import ./reading
 import ./session { Session }
 
-test "the notes tell of new parts and fixed faults, and never of a live fault" {
+test "the notes tell of new parts and fixed faults, and never of a live fault as a change" {
   before = Build { parts: [:clock], faults: [:epoch, :noon], logged: [] }
   after = Build { parts: [:clock, :calendar], faults: [:noon, :leap_day], logged: [] }
   expect changes(before, after, []) == [
@@ -35,8 +34,9 @@ test "each release's notes tell just what's new on that disk, and what's gone" (
     page = pages[at]
     expect page.starts_with("0.{at + 1}: release notes")
     expect reading.unwrapped(latest(releases[..at + 1])) == "== Crumb {page.trim()}"
+    news = page.cut_text("* Known issue: ").0
     for fault in Fault.all {
-      expect page.contains(fault.effect)
+      expect news.contains(fault.effect)
         == (before.faults.has(fault) and not disk.faults.has(fault))
     }
 
@@ -102,4 +102,82 @@ test "`releases` repeats the notes that `ship` printed, whatever has happened si
     expect history(game.market.releases)
       == if printed.is_empty() { "You haven't shipped anything.\n" } else { printed }
   })
+}
+
+fn weeks(count: Int) -> Text { "next,".repeat(count) }
+
+// Returns the bullets that follow the one about new parts.
+fn after_novelties(page: Str, version: Str) -> List<Text> {
+  items = bullets(page, version)
+  expect items[0].starts_with("NEW! ")
+  items[1..]
+}
+
+const no_carrier: Text =
+  `Known issue: "My shop messages sometimes end in NO CARRIER." (complaint 1)`
+
+test "a known issue isn't a change, and stays in the old notes once it's fixed" {
+  var session = Session.new(19)
+  expect after_novelties(session.play("ship"), "0.1").is_empty()
+  admitted: List<Text> = [
+    nothing_new,
+    `Known issue: "My saved files go blank if anyone is called O'Brien." (complaint 1)`,
+  ]
+
+  expect bullets(session.play("next, next, ship"), "0.2") == admitted
+  expect bullets(session.play("priya complaint 1, next, ship, releases"), "0.2") == admitted
+}
+
+test "a complaint that has vanished is still a known issue" {
+  var session = Session.new(801)
+  expect session.play("ship, next, next, priya complaint 1, next").contains("VANISHED")
+  expect after_novelties(session.play("ship"), "0.2") == [added_logging, no_carrier]
+}
+
+test "the known issue with the most letters comes first, and then the lowest number" {
+  var session = Session.new(2223)
+  expect after_novelties(session.play("ship, {weeks(5)} ship"), "0.2") == [
+    `Known issue: "My shop messages sometimes arrive back to front." (complaint 2)`,
+    `Known issue: "My recipe cards list salt wherever I put sugar." (complaint 1)`,
+    `Known issue: "My kitchen timers mix up noon and midnight." (complaint 3)`,
+  ]
+}
+
+test "a fourth known issue is only counted" {
+  var session = Session.new(801)
+  expect after_novelties(session.play("ship, {weeks(5)} ship, next, next, ship"), "0.3") == [
+    `Known issue: "My oven schedules recommend baking at 662 degrees." (complaint 2)`,
+    no_carrier,
+    `Known issue: "My oven schedules never mention the bottom tray." (complaint 3)`,
+    "And 1 more, which gives Crumb its character.",
+  ]
+
+  expect after_novelties(session.play("releases"), "0.2") == [no_carrier]
+}
+
+test "of six known issues, three are counted" {
+  var session = Session.new(565)
+  page = session.play("ship, {weeks(5)} ship, {weeks(4)} ship")
+  expect page.contains("| 6 unsolved")
+  expect after_novelties(page, "0.3") == [
+    `Known issue: "My bookings go straight from Saturday to Monday." (complaint 5)`,
+    `Known issue: "My shop messages sometimes arrive back to front." (complaint 1)`,
+    `Known issue: "My shop messages sometimes end in NO CARRIER." (complaint 2)`,
+    "And 3 more, which give Crumb its character.",
+  ]
+}
+
+test "a known issue doesn't give away a part that the player has yet to find" {
+  var session = Session.new(1)
+  expect reading.unwrapped(session.play("ship, {weeks(5)} inbox"))
+    .contains(`O'Brien": 1 letter, about recipes. It's in storage or recipes.`)
+  as_written = `Known issue: "My recipe cards go blank if anyone is called O'Brien." (complaint 1)`
+  expect bullets(session.play("ship"), "0.2").has(as_written)
+
+  // Once the search has come down to storage, there's nothing left to give away.
+  expect reading.unwrapped(session.play("otto complaint 1, next, inbox"))
+    .contains(`O'Brien": 1 letter, about recipes. It's in storage.`)
+  expect bullets(session.play("ship"), "0.3")
+    .has(`Known issue: "My saved files go blank if anyone is called O'Brien." (complaint 1)`)
+  expect bullets(session.play("releases"), "0.2").has(as_written)
 }

@@ -64,7 +64,7 @@ pub fn status(game: Game) -> Text {
   weeks_left = (game.cash / payroll).with_noun("week", "weeks")
   customers = game.market.subscribers().size.with_noun("customer", "customers")
   var page = "\n{dollars(game.cash)} ({weeks_left} of wages) | {finished} of {Part.all.size} parts"
-  unsolved = game.complaints().count(complaint => complaint.status is :open | :vanished)
+  unsolved = game.complaints().count(complaint => complaint.is_unsolved())
   page.add(" | {customers} | {unsolved} unsolved\n")
   page + deadlines.reminder(game) + plan(game)
 }
