@@ -1,4 +1,5 @@
-import ./notebook
+import ./inbox
+import ./notebook { Notebook }
 import ./players
 import ./reading
 import ./session { Session }
@@ -180,4 +181,83 @@ test "a known issue doesn't give away a part that the player has yet to find" {
   expect bullets(session.play("ship"), "0.3")
     .has(`Known issue: "My saved files go blank if anyone is called O'Brien." (complaint 1)`)
   expect bullets(session.play("releases"), "0.2").has(as_written)
+}
+
+// What the ticket has the notes end with, going by the letters, the reports and the inbox. It never
+// looks up which part a fault is in, so notes that agree with it can't give that away.
+fn expected_admissions(record: Notebook, inbox_page: Str) -> List<Text> {
+  highest = record.letters.map(letter => letter.number).max() else 0
+  var lines = List<Text>(), rest = 0
+  for count in reverse 1..=record.letters.size {
+    for number in 1..=highest {
+      fault = record.fault_behind(number)
+      letters = record.letters_about(fault)
+      if letters.size != count or record.fix_of(fault) is not none { continue }
+      if lines.size == 3 {
+        rest += 1
+        continue
+      }
+
+      lowest = letters.min_by(letter => Int(letter.seen_in)) else panic("no letters")
+      part = sole_suspect(inbox_page, fault) else lowest.seen_in
+      lines.push("Known issue: \"My {part.output} {fault.effect}.\" (complaint {number})")
+    }
+  }
+
+  if rest == 1 { lines.push("And 1 more, which gives Crumb its character.") }
+  if rest > 1 {
+    lines.push("And {rest} more, which give Crumb its character.")
+  }
+
+  lines
+}
+
+fn sole_suspect(inbox_page: Str, fault: Fault) -> Part? {
+  entry = inbox_page.cut_text(fault.effect).1 else panic("not in the inbox: {fault.effect}")
+  suspects = entry.cut_text("It's in ").1 else panic("no suspects in: {entry}")
+  Part.from_name(suspects.cut('.').0)
+}
+
+// Plays a random game. `check` gets the bullets that each `ship` printed, the notes that were kept
+// until then, and the inbox.
+fn follow_releases(seed: u32, check: fn([Text], Notebook, Str)) {
+  var record = Notebook {}
+  _ = players.play_at_random(seed, (_, line, game, reply) => {
+    record.read(line, game, reply)
+    if line != "ship" or not reply.contains("release notes") { return }
+    check(bullets(reply, "0.{record.disks.size}"), record, reading.unwrapped(inbox.page(game)))
+  })
+}
+
+test "the notes end with the unsolved complaints, and number the fixes that answer one" (
+  seed: u32,
+) {
+  set_time_limit(120s)
+  follow_releases(seed, (items, record, inbox_page) => {
+    end = items.find_where(item => item.starts_with("Known issue") or item.starts_with("And "))
+      else items.size
+    expect end > 0 and items[end..] == expected_admissions(record, inbox_page)
+    for fault in Fault.all {
+      item = items[..end].first_where(item => item.contains(fault.effect)) else continue
+      suffix =
+        record.letters_about(fault).first().map(letter => " (complaint {letter.number})") else ""
+      expect item.ends_with(": \"My {fault.part.output} {fault.effect}.\"{suffix}")
+    }
+  })
+}
+
+test "a known issue is on that disk, and is quoted as its fix will be unless that would give its part away" (
+  seed: u32,
+) {
+  set_time_limit(120s)
+  follow_releases(seed, (items, record, inbox_page) => {
+    for item in items.filter(item => item.starts_with("Known issue")) {
+      [fault] =
+        Fault.all.filter(fault => item.contains(fault.effect)) else panic("no effect: {item}")
+      expect record.disks[record.disks.size - 1].faults.has(fault)
+      is_public = sole_suspect(inbox_page, fault) is not none
+        or record.letters_about(fault).any(letter => letter.seen_in == fault.part)
+      expect item.contains("\"My {fault.part.output} {fault.effect}.\"") == is_public
+    }
+  })
 }
