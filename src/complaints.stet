@@ -15,6 +15,11 @@ pub type Status =
 pub data Complaint { number: Int, fault: Fault, letters: List<Letter>, status: Status }
 
 pub fn all(market: Market, workshop: Workshop) -> List<Complaint> {
+  claim result.map(complaint => complaint.fault) == market.complaints()
+  claim every complaint in result {
+    complaint.is_unsolved() == is_unfixed(workshop, complaint.fault)
+  }
+
   var complaints = List<Complaint>()
   for at, fault in market.complaints() {
     letters = market.letters.filter(letter => letter.symptom.fault == fault)
@@ -29,7 +34,13 @@ pub fn all(market: Market, workshop: Workshop) -> List<Complaint> {
   complaints
 }
 
+spec fn is_unfixed(workshop: Workshop, fault: Fault) -> Bool {
+  any bug in workshop.bugs { bug.fault == fault and bug.fix is none }
+}
+
 fn status(market: Market, workshop: Workshop, fault: Fault) -> Status {
+  claim (result is :open | :vanished) == is_unfixed(workshop, fault)
+
   bug = workshop.bug(fault)
   fix = bug.fix else return if bug.inquiry.has_vanished { :vanished } else { :open }
   if market.releases.all(release => release.week < fix.stamp.week) { return :unshipped }
@@ -40,6 +51,11 @@ fn status(market: Market, workshop: Workshop, fault: Fault) -> Status {
 // Returns the unsolved complaints. The one with the most letters is first, or the lowest number if
 // they tie.
 pub fn known_issues(inbox: [Complaint], workshop: Workshop) -> List<KnownIssue> {
+  claim every fault: Fault {
+    (any issue in result { issue.fault == fault })
+      == (any complaint in inbox { complaint.fault == fault and complaint.is_unsolved() })
+  }
+
   inbox
     .filter(complaint => complaint.is_unsolved())
     .sorted_by(complaint => (-complaint.letters.size, complaint.number))

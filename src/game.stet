@@ -2,6 +2,7 @@
 import ./builds { Build }
 import ./complaints { Complaint }
 import ./events { Entry, Event, Work }
+import ./faults { Fault }
 import ./forecast
 import ./market { Letter, Market, News, Release }
 import ./planning { Duty, Job, Lead, Trip }
@@ -34,6 +35,16 @@ pub type Game {
   // Every fault on a disk is one that was planted, and so has a life story.
   claim every release in @market.releases, fault in release.build.faults {
     any bug in @workshop.bugs { bug.fault == fault }
+  }
+
+  // A part that has been shipped stays finished, so an unfixed fault in it is on every later disk.
+  claim every release in @market.releases, part in release.build.parts {
+    @workshop.is_finished(part)
+  }
+
+  // Every known issue is a fault that's really on that disk.
+  claim every release in @market.releases, issue in release.known_issues {
+    release.build.faults.has(issue.fault)
   }
 
   // A customer's version changes only by installing the latest posted release, which goes in the
@@ -88,6 +99,15 @@ pub type Game {
         and promises.is_satisfied(@market, promise)
     }
   }
+
+// The known issues are just the faults on the disk that anyone has written about.
+spec fn owns_up(release: Release, letters: [Letter]) -> Bool {
+  every fault: Fault {
+    (any issue in release.known_issues { issue.fault == fault })
+      == (release.build.faults.has(fault)
+        and (any letter in letters { letter.symptom.fault == fault }))
+  }
+}
 
 // What the customers would make of a week if the studio were shut.
 spec fn left_alone(before: Market, week: Int) -> Market {
@@ -262,6 +282,10 @@ pub fn Game.ship(edit self) {
       and @cash == old @cash - postage
   }
 
+  claim if succeeds {
+    @market.releases.last() is some(release) and owns_up(release, @market.letters)
+  }
+
   claim identical(@market.customers, old @market.customers)
   claim identical(@workshop, old @workshop)
   claim @cash <= old @cash
@@ -270,12 +294,29 @@ pub fn Game.ship(edit self) {
   if @cash < postage { fail Refusal.no_cash_for_postage }
   if @can_pay_wages() and @cash - postage < payroll { fail Refusal.postage_takes_wages }
   @cash -= postage
-  @market.post(Release {
+  @market.post(@todays_release())
+}
+
+fn Game.todays_release(self) -> Release {
+  claim result.week == @week and workshop.is_copy_of(@workshop, result.build)
+  claim owns_up(result, @market.letters)
+
+  build = @workshop.snapshot()
+  inbox = @complaints()
+  prove every letter in @market.letters { @workshop.is_finished(letter.symptom.fault.part) }
+  prove every complaint in inbox { @market.complaints().has(complaint.fault) }
+  prove every complaint in inbox { build.parts.has(complaint.fault.part) }
+  prove every complaint in inbox { complaint.is_unsolved() == build.faults.has(complaint.fault) }
+  prove every letter in @market.letters {
+    any complaint in inbox { complaint.fault == letter.symptom.fault }
+  }
+
+  Release {
     week: @week,
-    build: @workshop.snapshot(),
+    build,
     complaints: @market.complaints(),
-    known_issues: complaints.known_issues(@complaints(), @workshop),
-  })
+    known_issues: complaints.known_issues(inbox, @workshop),
+  }
 }
 
 // Returns version 1.0. It has to be finished, unless there's no cash left to finish it with.

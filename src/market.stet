@@ -205,6 +205,10 @@ pub fn Market.income(self) -> Int { @subscribers().size * fee }
 // Letters that describe the same effect are filed as one complaint. This returns the fault behind
 // each complaint, in the order that they first came in.
 pub fn Market.complaints(self) -> List<Fault> {
+  claim every fault: Fault {
+    result.has(fault) == (any letter in @letters { letter.symptom.fault == fault })
+  }
+
   Set.of(@letters.map(letter => letter.symptom.fault)).keys()
 }
 
