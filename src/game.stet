@@ -303,6 +303,8 @@ fn Game.todays_release(self) -> Release {
 
   build = @workshop.snapshot()
   inbox = @complaints()
+
+  // A complaint's part was on an earlier disk, so its fault is on this one unless it's been fixed.
   prove every letter in @market.letters { @workshop.is_finished(letter.symptom.fault.part) }
   prove every complaint in inbox { @market.complaints().has(complaint.fault) }
   prove every complaint in inbox { build.parts.has(complaint.fault.part) }

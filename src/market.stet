@@ -275,6 +275,9 @@ pub fn Market.pass_week(edit self, week: Int) -> List<News> {
 
   @attract(edit news)
   users = @subscribers()
+
+  // Installing and signing up lose nobody, so the subscribers are now just those who are due a
+  // turn.
   prove every baker: Baker {
     is_subscriber(self, baker) == is_due_a_turn(baker, old self, self)
   }
