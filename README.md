@@ -39,6 +39,27 @@ mystery, try this:
       * Priya took up complaint 2. With logging in money, it VANISHED. It works
         perfectly while anyone watches.
 
+## Release notes
+`ship` prints a release's notes, and `releases` shows them all again, just as they were. They list:
+- **What's changed:** new parts, fixes and new logging, or else "Various improvements". A fix ends
+  with its complaint's number, if anyone had complained of it by then.
+- **Known issues:** the complaints that are unsolved, including any that have vanished. The one with
+  the most letters is first, and the lowest number if they tie. Three at most are listed, and one
+  last bullet counts the rest.
+
+So you can follow a bug from one release to the next:
+
+      * Known issue: "My saved files go blank if anyone is called O'Brien."
+        (complaint 1)
+    ...
+      * No longer true: "My saved files go blank if anyone is called O'Brien."
+        (complaint 1)
+
+A fix's quote names the faulty part, and a known issue never gives that away. While the inbox has
+several suspects, it names the lowest part that a letter did, which may or may not be the guilty one.
+So "My recipe cards go blank" can turn into "My saved files go blank", under the same number. The
+bakers don't read the notes.
+
 ## Promises
 After weeks 3, 6, 9 and so on, if you have at least $9,000, a subscriber asks for something that's
 due three weeks later. Weeks 6, 12, 18 and so on prefer a cure, and the others a part. Failing that
@@ -73,6 +94,8 @@ The proofs are about the game's records. They stop short of the printed words, w
 - **Releases.** A release has just the finished parts, with just their unfixed faults and their
   logging. So does 1.0, which has every part unless the cash has run out. A release never changes
   once it's posted.
+- **Known issues.** A release records as its known issues just the faults on that disk that anyone had
+  written about when it was posted. Their order, their numbers and how they're quoted are only tested.
 - **Who gets a fix.** A customer's version changes only by installing the latest posted release, and
   each install is recorded. Posting changes nothing for any customer, and a house call nothing for
   anyone but its hosts, who gain patience only if it rids them of a fault. In a week with no house
@@ -107,6 +130,7 @@ The proofs are about the game's records. They stop short of the printed words, w
 Whole random games are read as a player would read them, by a model in src/notebook.tests.
 - That what's printed matches the records: the map, letters, postcards, weekly reports, inbox,
   customers, release notes, and the reviewer's counts.
+- That `releases` repeats what `ship` printed, and that a known issue doesn't give away its part.
 - That the final review tells every bug's story, and that each of its sentences is true.
 - That customers do write, install and give thanks, and who is due a house call.
 - Requests, the status of a promise, deliveries, the bakers' notes and the review's list of promises,

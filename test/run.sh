@@ -25,6 +25,16 @@ test "$(grep -c 'You KEPT' out)" = "$(grep -c ' by week .*: kept\.$' out)"
 grep -q ' by week .*: kept\.$' out
 grep -q ' by week .*: broken\.$' out
 
+# With a release every Friday, `releases` repeats all that `ship` printed, known issues included.
+{
+  for _ in $(seq 30); do printf 'ship\nnext\n'; done
+  printf 'releases\n'
+} | "$PROGRAM" --seed 1 > out
+awk '/^== Crumb 0\.1:/ { pile++ } /^(==|$)/ { is_notes = /release notes/ } is_notes { print > ("notes" pile) }' out
+cmp notes1 notes2
+grep -q '^  \* Known issue: ' notes1
+grep -q 'more, which give Crumb its character' notes1
+
 # A game with no seed prints the one that plays it again.
 "$PROGRAM" < moves > first
 seed=$(sed -n 's/.*(game \([0-9]*\)).*/\1/p' first)
