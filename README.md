@@ -97,34 +97,37 @@ The proofs are about the game's records. They stop short of the printed words, w
 - **Known issues.** A release records as its known issues just the faults on that disk that anyone had
   written about when it was posted. Their order, their numbers and how they're quoted are only tested.
 - **Who gets a fix.** A customer's version changes only by installing the latest posted release, and
-  each install is recorded. Posting changes nothing for any customer, and a house call nothing for
-  anyone but its hosts, who gain patience only if it rids them of a fault. In a week with no house
-  call or delivery, the studio's work makes no difference to any customer. When a customer uses the product, a
-  disk that they haven't installed makes no difference to their patience or their letter, given the
-  same roll of the dice.
-- **Turns.** Each subscriber gets just one turn with the product each week, whatever disks are waiting,
-  and nobody else gets any. A turn is one try of the version that they run, and moves their patience
-  by what came of it. In a week when they install nothing, it moves by just that one turn, unless they
-  then cancel over a broken promise.
+  each install is recorded. Posting a disk changes nobody's version or patience. Until a customer
+  installs it, the same roll of the dice gives them the same patience and the same letter.
+- **Work that isn't shipped.** In a week with no house call or delivery, the studio's work makes no
+  difference to anyone's version, patience or letters. It can change what a baker asks you to promise.
+- **House calls.** A call changes nothing for anyone but the bakers who are visited. They gain patience
+  only if the disk rids them of a fault.
+- **Turns.** Each subscriber uses the version that they run just once a week, whatever disks are waiting,
+  and nobody else uses it. In a week when they install nothing, only that one use moves their patience,
+  unless they then cancel over a broken promise.
 - **Thanks.** A postcard comes only from someone who had complained of that fault, and has just
   stopped running it.
-- **Timing faults.** A timing fault vanishes whenever an investigation looks along the trail of any
-  letter about it, and no other fault ever does. A part is called innocent just when it's on none of
-  those trails. An investigation finds a fault only in its own part, and never finds a timing fault.
-  No complaint is about a timing fault that logging hid in the writer's release.
+- **Investigations.** A letter's trail is the chain of parts from the fault up to where it showed. A
+  timing fault vanishes whenever someone looks along the trail of any letter about it, and no other
+  fault ever does. A part is called innocent just when it's on none of those trails. An investigation
+  finds a fault only in its own part, and never finds a timing fault.
+- **Logging.** No letter reports a timing fault along a trail that had logging in the writer's release.
+  The fault can still show by another trail, unless that release has logging in the faulty part.
 - **Bugs.** A fault is planted at most once. No bug is forgotten, and no fix is undone.
 - **Builders.** Whoever the plan has building a part does build it that week. That a builder is given
   a part whenever one is left is only tested.
-- **Promises.** A week keeps a promise just when it leaves the baker a subscriber, running a version
-  with the part or without the fault, and never after the due week. Otherwise the promise is broken
-  when that baker cancels, when it's due or when the game ends, and the baker is then gone. Each
+- **Promises.** A promise is kept just when a week ends with its baker still a subscriber, and running
+  a version with the part or without the fault. That can't be later than the due week. Otherwise it's
+  broken when the baker cancels, when it's due or when the game ends, and the baker is then gone. Each
   promise ends just once, and pays $1,500 only in the week that it's kept. A delivery installs the
   disk for just one baker. Who asks for what, who gets a delivery and when, and the score are only tested.
 - **Cash.** You start with 26 weeks of wages. The code changes only in a week that's paid for, the
   cash falls every week and is never negative, and you can launch when it runs out. If you can pay
   for next week before `ship`, you still can after it.
 - **Refusals.** A line that's refused or isn't understood changes nothing, and nor does showing a page.
-  Of the commands, only `launch` and `quit` end the game. Which command a line means is only tested.
+  Of the commands, only `launch` and `quit` end the game. Which command a line means, and which jobs
+  are refused, are only tested.
 
 ## What's only tested
 Whole random games are read as a player would read them, by a model in src/notebook.tests.
