@@ -33,6 +33,34 @@ test "the last of the least built parts is asked for, by whoever has asked least
   expect status.contains("Mrs. Pym wants calendar by Friday of week 9.")
 }
 
+test "a part that can't be finished in time is passed over for the next" {
+  var session = Session.new(129)
+  expect unwrapped(session.play("ship, {weeks(6)}"))
+    .contains(`Big Sal wants calendar by Friday of week 9. Type "deal" to promise it.`)
+}
+
+test "if no part can be finished in time, a cure is asked for" {
+  var session = Session.new(44)
+  expect unwrapped(session.play("ship, otto tests, {weeks(9)}"))
+    .contains(`Ms. Voss wants complaint 1 fixed by Friday of week 12. Type "deal" to promise it.`)
+}
+
+test "if no part can be finished in time and nothing needs a cure, there's no request" {
+  var session = Session.new(2)
+  status = session.play("ship, otto tests, {weeks(9)}")
+  expect status.contains("| 0 unsolved") and not status.contains(" wants ")
+  expect session.play("deal") == nobody_waiting
+}
+
+test "a part that can only just be finished, with cleanup, is still asked for" {
+  var session = Session.new(2)
+  expect session.play("ship, priya tests, {weeks(15)}")
+    .contains("Mrs. Pym wants vans by Friday of week 18.")
+  _ = session.play("deal, mina features vans, otto cleanup ovens, priya cleanup orders, next")
+  expect session.play("all features vans, next").contains("Priya finished vans!")
+  expect session.play("ship, otto deliver, next").contains("You KEPT your promise to Mrs. Pym.")
+}
+
 test "in week 6 a cure is asked for, by the writer of the newest letter" {
   var session = Session.new(1)
   expect unwrapped(session.play("ship, {weeks(5)} ship, next"))
