@@ -1,6 +1,7 @@
 // Foresees on Friday how far next week's builders will get. No dice decide that.
 import ./planning { Duty }
 import ./product { Part }
+import ./team { Programmer }
 import ./workshop { Workshop, tangled_mess }
 
 // Says whether the part can be built as of this Friday, and the earlier duties won't finish it.
@@ -23,6 +24,20 @@ pub fn is_left_to_build(friday: Workshop, earlier: [Duty], part: Part) -> Bool {
 // The rest is for the proof that the week bears this out.
 pub spec fn is_in_store(friday: Workshop, earlier: [Duty], part: Part) -> Bool {
   friday.can_build(part) and progress_after(friday, earlier, part) < part.effort
+}
+
+// The part can be built as of this Friday, and some duties that fit in these weeks would finish it.
+pub spec fn is_within_reach(friday: Workshop, part: Part, weeks: Int) -> Bool {
+  friday.can_build(part)
+    and (any duties: List<Duty> {
+      fit_in(duties, weeks) and progress_after(friday, duties, part) >= part.effort
+    })
+}
+
+// Each programmer has one duty a week, and they work in their usual order.
+spec fn fit_in(duties: [Duty], weeks: Int) -> Bool {
+  duties.size <= weeks * Programmer.all.size
+    and (every at, duty in duties { duty.who == Programmer.all[at % Programmer.all.size] })
 }
 
 spec fn progress_after(friday: Workshop, done: [Duty], part: Part) -> Int {

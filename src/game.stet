@@ -90,6 +90,15 @@ pub type Game {
     if promises.is_in_order(old @ledger, old @week) { promises.keeps_account(old @ledger, @ledger) }
   }
 
+  // Any part that a baker asks for can be finished by the Friday before it's due.
+  claim every pub method {
+    if @ledger.waiting is some(request)
+        and request != old @ledger.waiting
+        and request.wish is :part(part) {
+      forecast.is_within_reach(@workshop, part, request.due - 1 - @week)
+    }
+  }
+
   // A promise is kept only if its baker runs what they asked for by the due Friday.
   claim every pub method {
     if promises.is_in_order(old @ledger, old @week)

@@ -1,6 +1,7 @@
 // A model of requests, promises and deliveries, which goes by what random games print.
 import ./game { Game }
 import ./notebook { Ending, Notebook }
+import ./planning { Job }
 import ./players
 import ./reading { unwrapped }
 import ./screens
@@ -134,11 +135,16 @@ fn Model.ask(edit self, game: Game) {
   @is_waiting = true
 }
 
-fn Model.part_wanted(self, game: Game) -> Request? {
+fn Model.part_wanted(edit self, game: Game) -> Request? {
   var wanted: Part? = none, least = 100
   for part, cell in reading.map_column(screens.map(game.workshop), "BUILT") {
     percent = cell.cut('%').0.to_int() else continue
-    if percent <= least { (wanted, least) = (part, percent) }
+    if percent > least { continue }
+    if some_play_finishes(game, part, 2) {
+      (wanted, least) = (part, percent)
+    } else {
+      @seen.add("passed over")
+    }
   }
 
   var asker: Baker? = none, fewest = 100
@@ -149,6 +155,23 @@ fn Model.part_wanted(self, game: Game) -> Request? {
   }
 
   Request { from: try asker, wish: :part(try wanted), due: @notes.week + 3 }
+}
+
+// Plays out every way to share these weeks between building the part and cleaning up those that it
+// relies on.
+fn some_play_finishes(game: Game, part: Part, weeks: Int) -> Bool {
+  if game.workshop.is_finished(part) { return true }
+  if weeks == 0 { return false }
+
+  jobs = [Job.features(part)][..] + game.workshop.web.needs(part).map(used => Job.cleanup(used))
+  jobs.any(minas => jobs.any(ottos => jobs.any(priyas => {
+    var trial = copy game
+    trial.assign([:mina], minas)
+    trial.assign([:otto], ottos)
+    trial.assign([:priya], priyas)
+    trial.next_week()
+    some_play_finishes(trial, part, weeks - 1)
+  })))
 }
 
 fn Model.cure_wanted(self) -> Request? {
@@ -181,9 +204,9 @@ test "requests, promises and deliveries go as the model says" (seed: u32) {
   _ = check_game(seed)
 }
 
-test "the random games reach a delivery, and every way that a week can end a promise" {
+test "the random games reach a hopeless part, a delivery, and every way that a week can end a promise" {
   set_time_limit(120s)
   var seen = Set<Text>()
   for seed in 0..40 { seen.add_all(check_game(u32(seed)).seen) }
-  expect seen == Set.of(["kept", "late", "cancelled", "delivered"])
+  expect seen == Set.of(["passed over", "kept", "late", "cancelled", "delivered"])
 }
