@@ -24,6 +24,7 @@
 11. Each promise ends just once, and pays at most once.
 12. Every known issue is a fault that's really on that disk.
 13. `releases` shows each release's notes just as `ship` printed them, whatever has happened since.
+14. Any part that a baker asks for can be finished by the Friday before it's due.
 
 ## Other rules that a player would notice
 - Six months is a sum of money, and not a deadline. Paying customers stretch it, and posting releases

@@ -64,9 +64,12 @@ bakers don't read the notes.
 After weeks 3, 6, 9 and so on, if you have at least $9,000, a subscriber asks for something that's
 due three weeks later. Weeks 6, 12, 18 and so on prefer a cure, and the others a part. Failing that
 it's the other kind, or no request.
-- **A part** is the least built on the map that's neither blocked nor done, and the last if they tie.
-  It's asked for by whoever has made fewest requests, and the first in `customers` if they tie.
+- **A part** has to be neither blocked nor done, and one that some choice of jobs would finish in the
+  next two weeks. That may take all three programmers, and cleanup as well as building. Of those parts
+  it's the least built on the map, and the last if they tie. It's asked for by whoever has made fewest
+  requests, and the first in `customers` if they tie.
 - **A cure** is for the newest letter from a subscriber about an unsolved complaint, and its writer asks.
+  It's a gamble, since the fault may not be found in time.
 
 The request lapses at `next`, at no cost. If you type `deal`, the status shows the promise as "not
 ready", then "ready to ship" once the part is finished or the fault is fixed, and "in the post" once

@@ -1,5 +1,5 @@
-// Foresees on Friday how far next week's builders will get. No dice decide that.
-import ./planning { Duty }
+// Foresees on Friday how far the builders will get, or could get. No dice decide that.
+import ./planning { Duty, Task }
 import ./product { Part }
 import ./team { Programmer }
 import ./workshop { Workshop, tangled_mess }
@@ -21,7 +21,27 @@ pub fn is_left_to_build(friday: Workshop, earlier: [Duty], part: Part) -> Bool {
   progress < part.effort
 }
 
-// The rest is for the proof that the week bears this out.
+// Says whether the part can be built as of this Friday, and some choice of jobs would finish it
+// within these weeks.
+pub fn can_finish(friday: Workshop, part: Part, weeks: Size) -> Bool {
+  claim if result { is_within_reach(friday, part, weeks) }
+
+  friday.can_build(part) and can_finish_after(friday, [], part, weeks)
+}
+
+// Tries each task that could help, for each turn that's left after the earlier duties.
+fn can_finish_after(friday: Workshop, earlier: [Duty], part: Part, weeks: Size) -> Bool {
+  proved require friday.can_build(part) and fit_in(earlier, weeks)
+  claim if result { is_within_reach(friday, part, weeks) }
+
+  if not is_left_to_build(friday, earlier, part) { return true }
+  if earlier.size == weeks * Programmer.all.size { return false }
+  who = Programmer.all[earlier.size % Programmer.all.size]
+  tasks = [Task.build(part)][..] + friday.tangles_under(part).map(tangle => Task.clean(tangle))
+  tasks.any(task => can_finish_after(friday, earlier + [Duty { who, task }], part, weeks))
+}
+
+// The rest is for the proofs that these answers are right, and that the week bears them out.
 pub spec fn is_in_store(friday: Workshop, earlier: [Duty], part: Part) -> Bool {
   friday.can_build(part) and progress_after(friday, earlier, part) < part.effort
 }

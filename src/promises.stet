@@ -2,6 +2,7 @@
 import ./bakers { Baker }
 import ./builds { Build }
 import ./faults { Fault }
+import ./forecast
 import ./market { Market }
 import ./product { Part }
 import ./workshop { Workshop }
@@ -165,9 +166,11 @@ pub fn Ledger.take_request(edit self, week: Int, cash: Int, market: Market, work
 }
 
 fn part_request(due: Int, askers: [Baker], market: Market, workshop: Workshop) -> Request? {
+  // A disk that's posted on the due Friday is too late, so the last week is no use for building.
+  parts = Part.all.filter(part => forecast.can_finish(workshop, part, weeks_allowed - 1))
+
   // Of several that tie, `min_by` returns the first.
-  parts = Part.all.filter(part => workshop.can_build(part)).reversed()
-  part = try parts.min_by(part => workshop.percent_built(part))
+  part = try parts.reversed().min_by(part => workshop.percent_built(part))
   by_arrival = market.customers.keys().filter(baker => market.has_subscriber(baker))
   from = try by_arrival.min_by(baker => askers.count(asker => asker == baker))
   Request { from, wish: :part(part), due }
