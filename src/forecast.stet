@@ -94,7 +94,7 @@ pub spec fn is_effect_of(duty: Duty, before: Workshop, after: Workshop) -> Bool 
   }
 }
 
-// The duties that are done have left the workshop no further on than was foreseen.
+// The duties that are done have left the workshop just as far on as was foreseen.
 pub spec fn is_on_course(friday: Workshop, done: [Duty], now: Workshop) -> Bool {
   now.web == friday.web
     and (every part: Part {
@@ -102,7 +102,7 @@ pub spec fn is_on_course(friday: Workshop, done: [Duty], now: Workshop) -> Bool 
     })
     and (every part: Part {
       if friday.can_build(part) {
-        now.condition(part).progress <= progress_after(friday, done, part)
+        now.condition(part).progress == min(progress_after(friday, done, part), part.effort)
           and now.tangles_under(part) == tangles_after(friday, done, part)
       }
     })
@@ -158,7 +158,7 @@ pub proof fn stays_on_course(
 ) {
   require at < duties.size
   require is_on_course(friday, duties[..at], before) and is_effect_of(duties[at], before, after)
-  require if duties[at].task is :build(part) { friday.can_build(part) }
+  require if duties[at].task is :build(part) { is_in_store(friday, duties[..at], part) }
   claim is_on_course(friday, duties[..at + 1], after)
 
   prove every part: Part {
