@@ -155,9 +155,9 @@ test "the pile of letters has just those that came in, under their weeks" (seed:
     == if pile.is_empty() { "Nobody has written yet.\n" } else { pile }
 }
 
-// Plays game 1, and returns the last reply too.
-fn after(lines: [Text]) -> (Session, Text) {
-  var session = Session.new(1), reply = ""
+// Plays a game, and returns the last reply too.
+fn after(lines: [Text], seed: u32 = 1) -> (Session, Text) {
+  var session = Session.new(seed), reply = ""
   for line in lines { reply = session.respond(line) }
   (session, reply)
 }
@@ -212,4 +212,18 @@ test "stamps that leave just the wages are sold, but not twice in a Friday" {
   expect session.respond("ship")
     == "You've shipped once this Friday, and the post office has closed.\n"
   expect session.respond("next").contains("== Friday of week 26 ==")
+}
+
+test "a search isn't lost in a part that the map calls tidy, though it can be in a messy one" {
+  var (session, map) = after(["ship"] + weeks(5) + ["ship"] + weeks(2) + ["map"], seed: 5)
+  code = reading.map_column(map, "CODE")
+  expect code[:accounts].starts_with("tidy") and code[:recipes].starts_with("messy")
+
+  _ = session.respond("all complaints")
+  report = unwrapped(session.respond("next"))
+  expect report.contains("Mina took up complaint 1. The mess in recipes made the logs unreadable.")
+  expect report.contains(
+    "Otto took up complaint 2. There it was, in accounts! "
+      + "FIXED: a password was compared only as far as it had been typed."
+  )
 }
