@@ -42,6 +42,11 @@ pub fn Workshop.investigate(
   claim every look in result { is_truthful(evidence, look) }
   claim result.size > 0 and (hunch is none or result[0].part == hunch)
 
+  // No search is lost to the mess in a tidy part.
+  claim every look in result {
+    if look.clue == :got_lost { (old self).condition(look.part).tidiness() != :tidy }
+  }
+
   var looks = List<Look>()
   for step in 0..stamp.who.looks {
     lead = @bug(evidence.fault).inquiry.lead(evidence)

@@ -9,7 +9,7 @@ import ./promises
 import ./prose { bullet, dollars, heading, paragraph }
 import ./release_notes { version_name }
 import ./team { Programmer }
-import ./workshop { Workshop, tangled_mess }
+import ./workshop { Workshop }
 
 pub fn welcome(game: Game) -> Text {
   var page = heading("SHIP IT BY FRIDAY (game {game.seed})")
@@ -105,7 +105,7 @@ pub fn map(workshop: Workshop) -> Text {
     rows.push([
       part.name,
       progress(workshop, part),
-      if workshop.is_started(part) { tidiness(condition.mess) } else { "" },
+      if workshop.is_started(part) { condition.tidiness().name } else { "" },
       "+".repeat(condition.test_layers()),
       if workshop.logged.has(part) { "on" } else { "" },
       product.names(workshop.web.needs(part)),
@@ -119,10 +119,6 @@ fn progress(workshop: Workshop, part: Part) -> Text {
   if workshop.is_finished(part) { return "done" }
   if not workshop.can_build(part) { return "blocked" }
   "{workshop.percent_built(part)}%"
-}
-
-fn tidiness(mess: Int) -> Str {
-  if mess >= tangled_mess { "tangled" } else if mess >= tangled_mess / 2 { "messy" } else { "tidy" }
 }
 
 pub fn customers(market: Market) -> Text {

@@ -35,6 +35,13 @@ pub data Condition { progress: Int = 0, mess: Int = 0, weeks_tested: Int = 0 }
 
 pub fn Condition.test_layers(self) -> Int { min(@weeks_tested, max_test_layers) }
 
+// The map's word for a part's code.
+pub type Tidiness = tidy | messy | tangled
+
+pub fn Condition.tidiness(self) -> Tidiness {
+  if @mess >= tangled_mess { :tangled } else if @mess >= tangled_mess / 2 { :messy } else { :tidy }
+}
+
 // Who did something to the code, and when.
 pub data Stamp { week: Int, who: Programmer }
 

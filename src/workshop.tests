@@ -1,6 +1,7 @@
 import ./complaints
 import ./planning { Job }
 import ./players
+import ./reading
 import ./screens
 
 fn new_workshop(seed: u32) -> Workshop { Workshop.new(Web.new(seed), seed) }
@@ -136,6 +137,25 @@ test "an investigation follows the trail down, and leaves logging behind" {
     == [:comes_from(:clock), :solved]
   expect workshop.bug(:epoch).fix == Fix { stamp: by(:priya), method: :complaint }
   expect workshop.logged == [:invoices, :calendar, :clock]
+}
+
+test "one roll decides whether a search is lost, and it never is where the map says tidy" {
+  mess = each(0..=21)
+  layers = each(0..=3)
+  word = if mess < 3 { "tidy" } else if mess < 6 { "messy" } else { "tangled" }
+  chance = if word == "tidy" { 0 } else { 5 * mess - 15 * layers }
+  for seed in 0..50 {
+    var (workshop, evidence) = mystery(:epoch, seed)
+    workshop.conditions[Int(Part.calendar)] = Condition { progress: 16, mess, weeks_tested: layers }
+    expect reading.map_column(screens.map(workshop), "CODE")[:calendar].starts_with(word)
+
+    var rng = copy workshop.rng
+    clue = workshop.investigate(by(:otto), evidence, :calendar)[0].clue
+    expect clue == if rng.below(100) < chance { :got_lost } else { :comes_from(:clock) }
+
+    // The rest of the game has the same luck, whatever the odds were.
+    expect workshop.rng.below(1_000_000) == rng.below(1_000_000)
+  }
 }
 
 test "a right hunch skips the trail, and a wrong one loses no ground" {
