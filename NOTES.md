@@ -25,6 +25,7 @@
 12. Every known issue is a fault that's really on that disk.
 13. `releases` shows each release's notes just as `ship` printed them, whatever has happened since.
 14. Any part that a baker asks for can be finished by the Friday before it's due.
+15. No search is lost to the mess in a tidy part.
 
 ## Other rules that a player would notice
 - Six months is a sum of money, and not a deadline. Paying customers stretch it, and posting releases
@@ -48,6 +49,8 @@
 - A programmer whose job has nothing left in it idles, and the plan warns of that beforehand.
 - A fault is planted at most once in a game. Cleanup and fixes can plant faults too, and cleanup can
   remove one by accident. Every fix is announced.
+- A search can get lost in a messy or tangled part, and the part's tests make that less likely. It
+  goes by how the part is when it's searched, so an earlier colleague's cleanup that week helps.
 - Investigating never catches a timing fault. Tests can catch it in its own part, when that part has
   no logging.
 - Logging in any part on a symptom's trail hides a timing fault, from customers too once they run it.

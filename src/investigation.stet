@@ -1,7 +1,8 @@
 // Following a complaint down its trails, by adding logging to one part after another.
 part of workshop
 
-// Each point of mess adds to the chance of getting lost in a part, and tests take from it.
+// Each point of mess adds to the chance of getting lost in a part that isn't tidy, and tests take
+// from it.
 const lost_chance_per_mess = 5
 const lost_chance_per_test_layer = 15
 
@@ -83,12 +84,15 @@ fn Workshop.read_logs(edit self, part: Part, evidence: Evidence) -> Clue {
   trail = evidence.trails.first_where(trail => trail.has(part)) else return :innocent
   if builds.is_masked(Symptom { fault: evidence.fault, trail }, @logged) { return :vanished }
 
-  condition = @condition(part)
-  lost_chance =
-    condition.mess * lost_chance_per_mess - condition.test_layers() * lost_chance_per_test_layer
-  if dice.happens(edit @rng, lost_chance) { return :got_lost }
+  // The dice are rolled even in a tidy part. Skipping that would change the rest of a seeded game.
+  if dice.happens(edit @rng, @condition(part).lost_chance()) { return :got_lost }
   at = trail.find(part) else panic("this trail has the part")
   if at == 0 { :solved } else { :comes_from(trail[at - 1]) }
+}
+
+fn Condition.lost_chance(self) -> Int {
+  if @tidiness() == :tidy { return 0 }
+  @mess * lost_chance_per_mess - @test_layers() * lost_chance_per_test_layer
 }
 
 fn Evidence.first_sighting(self) -> Part { @trails[0][@trails[0].size - 1] }
