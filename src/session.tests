@@ -227,3 +227,15 @@ test "a search isn't lost in a part that the map calls tidy, though it can be in
       + "FIXED: a password was compared only as far as it had been typed."
   )
 }
+
+test "a fix points down to a complaint whose first letter is in the same report" {
+  report = unwrapped(after(["ship", "next", "all tests", "next"], seed: 4).1)
+  (work, letters) = report.cut_text(".-- NEW complaint 1,")
+  expect work.contains("That explains the new complaint 1, below.") and letters is not none
+}
+
+test "one report can explain both a new complaint and an older one" {
+  report = unwrapped(after(["ship", "next", "all tests", "next"], seed: 272).1)
+  expect report.contains("That explains the new complaint 2, below. * Otto ")
+  expect report.contains("That explains complaint 1. * Priya ")
+}
