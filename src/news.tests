@@ -79,7 +79,12 @@ test "a fix is said to explain its own complaint, and no other" (seed: u32) {
       for fix in chore.text.split_text("FIXED: ").list()[1..] {
         [fault] = Fault.all.filter(fault => fix.starts_with(fault.cause)) else panic("what's {fix}")
         letter = notes.letters_about(fault).first()
-        remark = letter.map(first => " That explains complaint {first.number}.") else ""
+        remark = match letter {
+          none => ""
+          some(first) if before.letters.has(first) => " That explains complaint {first.number}."
+          some(first) => " That explains the new complaint {first.number}, below."
+        }
+
         expect fix.trim() == "{fault.cause}.{remark}"
       }
     }

@@ -73,6 +73,22 @@ test "no cause is printed until its fault is fixed, and the review tells them al
   expect review.count("ALIVE") == session.game.workshop.bugs.count(bug => bug.fix is none)
 }
 
+test "no page names a complaint before its first letter, except to point down to it" (seed: u32) {
+  set_time_limit(120s)
+  var shown = 0  // The player has seen the first letter of this many complaints.
+  _ = play_at_random(seed, (_, _, _, reply) => {
+    pieces = unwrapped(reply).split_text("omplaint ").list()
+    for at in 1..pieces.size {
+      digits = pieces[at][..pieces[at].skip(0, ascii_set("0123456789"))]
+      number = digits.to_int() else continue
+      if pieces[at - 1].ends_with(".-- NEW c") { shown = max(shown, number) }
+      points_down = pieces[at].starts_with("{number}, below.")
+      expect points_down == (number > shown)
+      if points_down { expect reply.contains(".-- NEW complaint {number},") }
+    }
+  })
+}
+
 test "the inbox never rules out the guilty part, or calls the wrong fault a timing fault" (
   seed: u32,
 ) {
