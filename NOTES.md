@@ -49,6 +49,8 @@
 - A programmer whose job has nothing left in it idles, and the plan warns of that beforehand.
 - A fault is planted at most once in a game. Cleanup and fixes can plant faults too, and cleanup can
   remove one by accident. Every fix is announced.
+- A fix by tests or cleanup says which complaint it explains. If that complaint's first letter is
+  further down the same report, it says "the new complaint 1, below".
 - A search can get lost in a messy or tangled part, and the part's tests make that less likely. It
   goes by how the part is when it's searched, so an earlier colleague's cleanup that week helps.
 - Investigating never catches a timing fault. Tests can catch it in its own part, when that part has

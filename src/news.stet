@@ -85,13 +85,15 @@ fn finding(look: Look, fault: Fault) -> Text {
 }
 
 fn fixes(game: Game, faults: [Fault]) -> Text {
-  var text = ""
-  for fault in faults {
-    text.add(" FIXED: {fault.cause}.")
-    if game.market.complaint_number(fault) is some(number) {
-      text.add(" That explains complaint {number}.")
-    }
-  }
+  faults.map(fault => " FIXED: {fault.cause}.{explanation(game, fault)}").join("")
+}
 
-  text
+// The week's letters are printed after its work, so the player has yet to read a new complaint.
+fn explanation(game: Game, fault: Fault) -> Text {
+  number = game.market.complaint_number(fault) else return ""
+  if game.market.letters.any(letter => letter.symptom.fault == fault and letter.week < game.week) {
+    " That explains complaint {number}."
+  } else {
+    " That explains the new complaint {number}, below."
+  }
 }
