@@ -255,3 +255,8 @@ test "one report can explain both a new complaint and an older one" {
   expect report.contains("That explains the new complaint 2, below. * Otto ")
   expect report.contains("That explains complaint 1. * Priya ")
 }
+
+test "an order with no job, or an unknown one, is told of all five" {
+  expect after([each("otto", "otto dance", "all dance")]).1
+    == "Which job? There's features, tests, cleanup, complaints and deliver.\n"
+}
