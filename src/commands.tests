@@ -1,3 +1,7 @@
+import ./reading { unwrapped }
+import ./screens
+import ./session { Session }
+
 test "every command and part can be typed in full" {
   for verb in Verb.all { expect parse(verb.name) == :plain(verb) }
   for who in Programmer.all {
@@ -43,4 +47,24 @@ test "a single letter still means a programmer, or all of them" {
   expect parse("p t") == :assign([:priya], :tests(none))
   expect parse("a t") == :assign([:mina, :otto, :priya], :tests(none))
   expect parse("d") == :plain(:deal)
+}
+
+// Returns the words that the game offers in its reply to this line.
+fn offered_for(line: Str) -> List<Text> {
+  var session = Session.new(1)
+  reply = unwrapped(session.respond(line))
+  (_, some(choices)) = reply.cut_text("? There's ") else panic("no choices in: {reply}")
+  choices.trim_suffix(".").replace(" and ", ", ").split_text(", ").map(word => "{word}")
+}
+
+test "advice offers just the words that are understood there" {
+  expect offered_for("otto dance") == JobName.all.map(job => "{job.name}")
+  expect offered_for("otto tests dance") == Part.all.map(part => "{part.name}")
+}
+
+test "the help names every command and every job" {
+  help = screens.help()
+  words = help.words().map(word => word.trim_chars(ascii_set(",.")))
+  for word in first_words() { expect words.has(word) }
+  for job in JobName.all { expect help.contains("\n  WHO {job.name} ") }
 }
