@@ -48,9 +48,11 @@ fn first_words() -> List<Text> {
 
 type JobName = features | tests | cleanup | complaints | deliver
 
+pub fn job_names() -> List<Text> { JobName.all.map(job => "{job.name}") }
+
 fn parse_order(team: [Programmer], words: [Str]) -> Command {
   first = words.first() else fail Mistake.unknown_job
-  name = expand(first, JobName.all.map(job => "{job.name}")) else fail Mistake.unknown_job
+  name = expand(first, job_names()) else fail Mistake.unknown_job
   match JobName.from_name(name) else panic("the name is one of the jobs'") {
     :features => :assign(team, :features(parse_part(words[1..])))
     :tests => :assign(team, :tests(parse_part(words[1..])))

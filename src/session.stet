@@ -104,7 +104,7 @@ fn Session.review(self, sent: ReviewCopy) -> Text {
 fn advice(mistake: Mistake) -> Text {
   prose.paragraph(match mistake {
     :unknown_command => `That isn't a command. Type "help" to see them.`
-    :unknown_job => "Which job? There's features, tests, cleanup and complaints."
+    :unknown_job => "Which job? There's {prose.listing(commands.job_names())}."
     :unknown_part => "Which part? There's {product.names(Part.all)}."
     :not_a_number => `Name a complaint by its number, as in "priya complaint 2".`
     :extra_words => `That command has too many words. Type "help" to see how it goes.`
