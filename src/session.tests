@@ -260,3 +260,12 @@ test "an order with no job, or an unknown one, is told of all five" {
   expect after([each("otto", "otto dance", "all dance")]).1
     == "Which job? There's features, tests, cleanup, complaints and deliver.\n"
 }
+
+test "a cause that ends in an abbreviation has one full stop, in the report and in its story" {
+  var (session, report) = after(["ship", "next", "all tests", "next"], seed: 4)
+  expect unwrapped(report).contains(
+    "Otto wrote tests for clock, and some failed. FIXED: twelve hours were added to 12 p.m. "
+      + "That explains the new complaint 1, below."
+  )
+  expect session.respond("quit").contains("\nBug 2: in clock, twelve hours were added to 12 p.m.\n")
+}
