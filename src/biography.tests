@@ -66,7 +66,8 @@ test "every life story agrees with what was printed during the game" (seed: u32,
   expect stories.size == faults.size
   for at, fault in faults {
     (opening, some(rest)) = unwrapped(stories[at]).cut_text(" fault, born ") else panic("no birth")
-    expect opening == "Bug {at + 1}: in {fault.part.name}, {fault.cause}. A {fault.kind.name}"
+    cause = reading.with_one_stop(fault.cause)
+    expect opening == "Bug {at + 1}: in {fault.part.name}, {cause} A {fault.kind.name}"
     (born, some(life)) = rest.cut_text(". ") else panic("no life: {rest}")
     expect possible_births(notes, faults, fault, birth_weeks[fault]).has(born)
     sentences = expected_travels(notes, fault)

@@ -1,6 +1,7 @@
 // The weekly reports of whole random games, as a player reads them.
 import ./notebook
 import ./product { Part, Web }
+import ./reading
 import ./workshop
 
 test "the reports tell of every install, fix, finished part and piece of logging" (seed: u32) {
@@ -85,7 +86,7 @@ test "a fix is said to explain its own complaint, and no other" (seed: u32) {
           some(first) => " That explains the new complaint {first.number}, below."
         }
 
-        expect fix.trim() == "{fault.cause}.{remark}"
+        expect fix.trim() == reading.with_one_stop(fault.cause) + remark
       }
     }
   })
@@ -131,4 +132,13 @@ test "a tangle that slowed the work is reported, though it's cleaned up later in
 test "the report of a house call names everyone who was visited" {
   expect account(Game.new(1), :visited([:pym, :gus]), 0)
     == "called on Mrs. Pym and Gus with a disk, and came home floury."
+}
+
+test "however a fault is fixed, its cause ends in one full stop" {
+  fault = each(Fault.all)
+  announcement = " FIXED: {reading.with_one_stop(fault.cause)}"
+  expect finding(Look { part: fault.part, clue: :solved }, fault).ends_with(announcement)
+  for work in [Work.tested(fault.part, [fault]), :cleaned(fault.part, [fault])] {
+    expect account(Game.new(1), work, 0).ends_with(announcement)
+  }
 }

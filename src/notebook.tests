@@ -64,7 +64,7 @@ pub fn Notebook.disk(self, game: Game) -> Build {
 }
 
 pub fn Notebook.fix_of(self, fault: Fault) -> Chore? {
-  announcement = "FIXED: {fault.cause}."
+  announcement = "FIXED: {reading.with_one_stop(fault.cause)}"
   @chores.first_where(chore => chore.text.contains(announcement))
 }
 

@@ -4,6 +4,9 @@ import ./product { Link, Part }
 // Undoes the wrapping of lines, and the margin of a letter.
 pub fn unwrapped(page: Str) -> Text { page.replace("\n  | ", " ").words().list().join(" ") }
 
+// Returns the words as they should read at the end of a sentence.
+pub fn with_one_stop(words: Str) -> Text { "{words.trim_suffix(".")}." }
+
 pub fn part_named(name: Str) -> Part { Part.from_name(name) else panic("not a part: {name}") }
 
 // Returns what each row of the map has under this heading, from there to the end of its line.

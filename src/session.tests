@@ -115,6 +115,20 @@ test "replies are whole lines that fit a terminal, and only a move changes the g
   expect fits(Session.new(seed).opening())
 }
 
+test "no page has two marks of punctuation where one should be" (seed: u32) {
+  set_time_limit(120s)
+  var session = play_at_random(seed, (_, _, _, reply) => check_punctuation(reply))
+  for line in ["letters", "releases", "launch"] { check_punctuation(session.respond(line)) }
+  check_punctuation(Session.new(seed).opening())
+}
+
+fn check_punctuation(page: Str) {
+  // The inbox begins each quote with an ellipsis.
+  for line in page.replace("\"...", "\"").lines() {
+    for marks in ["..", "!.", "?.", ",.", ",,"] { expect not line.contains(marks) }
+  }
+}
+
 fn is_unchanged(before: Game, after: Game) -> Bool {
   after.week == before.week
     and after.cash == before.cash
