@@ -4,7 +4,7 @@ import ./builds { Symptom }
 import ./faults { Fault }
 import ./game { Game }
 import ./product
-import ./prose { heading, paragraph }
+import ./prose { heading, paragraph, sentence }
 import ./release_notes { version_name }
 import ./verdict { ReviewCopy }
 import ./workshop { Bug, Method }
@@ -28,7 +28,7 @@ pub fn page(game: Game, sent: ReviewCopy?) -> Text {
   page
 }
 
-fn title(bug: Bug) -> Text { "in {bug.fault.part.name}, {bug.fault.cause}." }
+fn title(bug: Bug) -> Text { sentence("in {bug.fault.part.name}, {bug.fault.cause}") }
 
 fn story(game: Game, bug: Bug, sent: ReviewCopy?) -> Text {
   fault = bug.fault

@@ -7,7 +7,7 @@ import ./game { Game }
 import ./mail
 import ./market { News }
 import ./product
-import ./prose { bullet, heading }
+import ./prose { bullet, heading, sentence }
 import ./release_notes { version_name }
 import ./workshop { Look }
 
@@ -80,12 +80,12 @@ fn finding(look: Look, fault: Fault) -> Text {
     :comes_from(lower) => "The logs in {part} point to {lower.name}."
     :got_lost => "The mess in {part} made the logs unreadable."
     :vanished => "With logging in {part}, it VANISHED. It works perfectly while anyone watches."
-    :solved => "There it was, in {part}! FIXED: {fault.cause}."
+    :solved => "There it was, in {part}! FIXED: {sentence(fault.cause)}"
   }
 }
 
 fn fixes(game: Game, faults: [Fault]) -> Text {
-  faults.map(fault => " FIXED: {fault.cause}.{explanation(game, fault)}").join("")
+  faults.map(fault => " FIXED: {sentence(fault.cause)}{explanation(game, fault)}").join("")
 }
 
 // The week's letters are printed after its work, so the player has yet to read a new complaint.

@@ -24,6 +24,11 @@ pub fn heading(title: Str) -> Text { "\n{"== {title} ".pad_end(page_width, '=')}
 
 pub fn dollars(amount: Int) -> Text { "${amount.with_commas()}" }
 
+// Ends the text with a full stop. An abbreviation's own stop serves for both.
+pub fn sentence(text: Str) -> Text {
+  if text.ends_with(".") { text } else { "{text}." }
+}
+
 // Joins the items as in "a, b and c".
 pub fn listing(items: [Text], conjunction: Str = "and") -> Text {
   last = items.last() else return ""
