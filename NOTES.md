@@ -1,11 +1,7 @@
 # Notes
 
-## Open question
-- May a known issue give away which part its bug is in? It's meant to be quoted just as its fix will
-  be, but that quote names the faulty part: "My saved files..." means storage, even while the inbox
-  says "It's in storage or recipes". For now rule 5 wins. The quote is the fix's if a letter saw the bug
-  in its own part, or if the inbox is down to one suspect. Otherwise it names the lowest part that a
-  letter did ("My recipe cards..."), and the rest of its words and its number are the same.
+## Open questions
+None.
 
 ## Rules that must always hold
 1. Every complaint is about a real fault in the version that its writer runs.
@@ -22,7 +18,7 @@
 9. A player who can pay for next week before `ship` still can after it.
 10. A promise is kept only if its baker runs what they asked for by the due Friday.
 11. Each promise ends just once, and pays at most once.
-12. Every known issue is a fault that's really on that disk.
+12. Every known issue is a fault that's really on that disk, and never gives away that fault's part.
 13. `releases` shows each release's notes just as `ship` printed them, whatever has happened since.
 14. Any part that a baker asks for can be finished by the Friday before it's due.
 15. No search is lost to the mess in a tidy part.

@@ -55,10 +55,10 @@ So you can follow a bug from one release to the next:
       * No longer true: "My saved files go blank if anyone is called O'Brien."
         (complaint 1)
 
-A fix's quote names the faulty part, and a known issue never gives that away. While the inbox has
-several suspects, it names the lowest part that a letter did, which may or may not be the guilty one.
-So "My recipe cards go blank" can turn into "My saved files go blank", under the same number. The
-bakers don't read the notes.
+A fix's quote names the faulty part. A known issue never gives that away, even though its fix may then
+be quoted differently. It names the inbox's only suspect, or while there are several, the lowest part
+that a letter did, which may or may not be the guilty one. So "My recipe cards go blank" can turn into
+"My saved files go blank", under the same number. The bakers don't read the notes.
 
 ## Promises
 After weeks 3, 6, 9 and so on, if you have at least $9,000, a subscriber asks for something that's
@@ -85,6 +85,9 @@ A promise is judged at the end of each week, after the letters and before the fe
 
 **A disk posted on the due Friday is too late,** since that week is over. For a promise that's due in
 week 6, ship by Friday of week 5.
+
+The cash is your concern. `ship` gives no warning that it may not last until a promise is due, since
+the status shows the weeks of wages.
 
 A promise that stands when the game ends is broken, and its baker is gone before the review. The
 review lists every promise, and gives 3 points for each that was kept. Five stars take 90 points, and

@@ -58,3 +58,7 @@ Neither breaks README.md or NOTES.md. `n` is `next`.
 2. **A report can explain a complaint that the player hasn't seen yet.** With `--seed 4`, type `ship`, `n`,
    `all tests`, `n`. A fix "explains complaint 1", and "NEW complaint 1" comes further down the same report.
    It's true, since the writer runs the old disk, but it reads out of order.
+
+## 2027-01-07, the owner's answers
+Nothing above is still open. A known issue's quote and `ship`'s lack of a warning stay as they are, and
+README.md says so. The bug and the other three questions were fixed.
