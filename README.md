@@ -117,12 +117,16 @@ The proofs are about the game's records. They stop short of the printed words, w
 - **Investigations.** A letter's trail is the chain of parts from the fault up to where it showed. A
   timing fault vanishes whenever someone looks along the trail of any letter about it, and no other
   fault ever does. A part is called innocent just when it's on none of those trails. An investigation
-  finds a fault only in its own part, and never finds a timing fault.
+  finds a fault only in its own part, and never finds a timing fault. No search is lost to the mess in
+  a part that's tidy when it's searched.
 - **Logging.** No letter reports a timing fault along a trail that had logging in the writer's release.
   The fault can still show by another trail, unless that release has logging in the faulty part.
 - **Bugs.** A fault is planted at most once. No bug is forgotten, and no fix is undone.
 - **Builders.** Whoever the plan has building a part does build it that week. That a builder is given
   a part whenever one is left is only tested.
+- **Requests.** Any part that a baker asks for can be finished by the Friday before it's due: there are
+  tasks for the three programmers that add up to it, at the pace that they really work. That you can
+  give out those tasks as jobs, and that a part is passed over only if it's hopeless, are only tested.
 - **Promises.** A promise is kept just when a week ends with its baker still a subscriber, and running
   a version with the part or without the fault. That can't be later than the due week. Otherwise it's
   broken when the baker cancels, when it's due or when the game ends, and the baker is then gone. Each
@@ -143,17 +147,22 @@ Whole random games are read as a player would read them, by a model in src/noteb
 - That the final review tells every bug's story, and that each of its sentences is true.
 - That customers do write, install and give thanks, and who is due a house call.
 - Requests, the status of a promise, deliveries, the bakers' notes and the review's list of promises,
-  by a second model in src/promises.tests. The job that a courier comes back to is tested by examples.
+  by a second model in src/promises.tests, which plays out the two weeks to see if a part can be
+  finished. The job that a courier comes back to is tested by examples.
 - That week after week, a lone customer with a disk waiting fares exactly as they would with none.
 - That a programmer follows the complaint that you named, that a hunch never sends a search back up
   the web, and that the inbox's suspects always include the guilty part.
+- The odds of losing a search in a messy or tangled part, and which mess the map gives each word to.
+- That no page names a complaint before its first letter, except to point down to it. That no page has
+  doubled punctuation, and that the advice and the help name every job.
 - That programmers who choose for themselves share out their tests, and make no needless house call.
 - That a builder keeps to a part until it's finished or a colleague is about to finish it, and idles
   only when there's no other.
 - That logging makes no difference to cleanup's fixes, and hides only timing faults from tests.
 - That no cause is printed before it's fixed, and that a bug nobody knows of leaves no mark on the
   map, the plan or the inbox.
-- Reading commands, the score, and the balance: scripted players do best by using all four jobs.
+- Reading commands, the score, and the balance: scripted players do best by mixing features, tests,
+  cleanup and complaints.
 
 ## What's checked at run time
 Indexes, lookups and sums, where they aren't proved, and that an investigation starts only on a bug
