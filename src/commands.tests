@@ -1,6 +1,6 @@
 import ./reading { unwrapped }
 import ./screens
-import ./session { Session }
+import ./typing { last_reply }
 
 test "every command and part can be typed in full" {
   for verb in Verb.all { expect parse(verb.name) == :plain(verb) }
@@ -51,8 +51,7 @@ test "a single letter still means a programmer, or all of them" {
 
 // Returns the words that the game offers in its reply to this line.
 fn offered_for(line: Str) -> List<Text> {
-  var session = Session.new(1)
-  reply = unwrapped(session.respond(line))
+  reply = unwrapped(last_reply(1, line))
   (_, some(choices)) = reply.cut_text("? There's ") else panic("no choices in: {reply}")
   choices.trim_suffix(".").replace(" and ", ", ").split_text(", ").map(word => "{word}")
 }

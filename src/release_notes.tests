@@ -3,6 +3,7 @@ import ./notebook { Notebook }
 import ./players
 import ./reading
 import ./session { Session }
+import ./typing { type_in, weeks }
 
 test "the notes tell of new parts and fixed faults, and never of a live fault as a change" {
   before = Build { parts: [:clock], faults: [:epoch, :noon], logged: [] }
@@ -52,13 +53,6 @@ test "each release's notes tell just what's new on that disk, and what's gone" (
   }
 }
 
-// Plays lines that are separated by commas, and returns the last reply.
-fn Session.play(edit self, lines: Str) -> Text {
-  var reply = ""
-  for line in lines.split(',') { reply = @respond(line) }
-  reply
-}
-
 // Returns the bullets in this version's notes, without their wrapping.
 fn bullets(page: Str, version: Str) -> List<Text> {
   (_, some(rest)) = page.cut_text("== Crumb {version}: release notes")
@@ -71,7 +65,7 @@ const added_logging: Text = "Added logging. If Crumb seems slower, that's the so
 
 test "a fix gives the number of the complaint that it answers" {
   var session = Session.new(19)
-  page = session.play("ship, next, next, ship, priya complaint 1, next, ship")
+  page = type_in(edit session, "ship, next, next, ship, priya complaint 1, next, ship")
   expect session.game.cash == 68_280
   expect bullets(page, "0.3") == [
     "NEW! Crumb now does price lists.",
@@ -83,13 +77,13 @@ test "a fix gives the number of the complaint that it answers" {
 test "a complaint that comes after its fix was posted changes no notes" {
   var session = Session.new(451)
   fixed: List<Text> = [`Fixed a very rare case: "My saved files stop dead after 255 letters."`]
-  expect bullets(session.play("ship, all tests, next, ship"), "0.2") == fixed
+  expect bullets(type_in(edit session, "ship, all tests, next, ship"), "0.2") == fixed
 
-  report = reading.unwrapped(session.play("next"))
+  report = reading.unwrapped(type_in(edit session, "next"))
   expect report.contains("NEW complaint 1, from Col. Hathersage (running 0.1)")
   expect report.contains("stop dead after 255 letters")
-  expect bullets(session.play("releases"), "0.2") == fixed
-  expect bullets(session.play("ship"), "0.3") == [nothing_new]
+  expect bullets(type_in(edit session, "releases"), "0.2") == fixed
+  expect bullets(type_in(edit session, "ship"), "0.3") == [nothing_new]
 }
 
 test "`releases` repeats the notes that `ship` printed, whatever has happened since" (seed: u32) {
@@ -105,8 +99,6 @@ test "`releases` repeats the notes that `ship` printed, whatever has happened si
   })
 }
 
-fn weeks(count: Int) -> Text { "next,".repeat(count) }
-
 // Returns the bullets that follow the one about new parts.
 fn after_novelties(page: Str, version: Str) -> List<Text> {
   items = bullets(page, version)
@@ -119,25 +111,26 @@ const no_carrier: Text =
 
 test "a known issue isn't a change, and stays in the old notes once it's fixed" {
   var session = Session.new(19)
-  expect after_novelties(session.play("ship"), "0.1").is_empty()
+  expect after_novelties(type_in(edit session, "ship"), "0.1").is_empty()
   admitted: List<Text> = [
     nothing_new,
     `Known issue: "My saved files go blank if anyone is called O'Brien." (complaint 1)`,
   ]
 
-  expect bullets(session.play("next, next, ship"), "0.2") == admitted
-  expect bullets(session.play("priya complaint 1, next, ship, releases"), "0.2") == admitted
+  expect bullets(type_in(edit session, "next, next, ship"), "0.2") == admitted
+  expect bullets(type_in(edit session, "priya complaint 1, next, ship, releases"), "0.2")
+    == admitted
 }
 
 test "a complaint that has vanished is still a known issue" {
   var session = Session.new(801)
-  expect session.play("ship, next, next, priya complaint 1, next").contains("VANISHED")
-  expect after_novelties(session.play("ship"), "0.2") == [added_logging, no_carrier]
+  expect type_in(edit session, "ship, next, next, priya complaint 1, next").contains("VANISHED")
+  expect after_novelties(type_in(edit session, "ship"), "0.2") == [added_logging, no_carrier]
 }
 
 test "the known issue with the most letters comes first, and then the lowest number" {
   var session = Session.new(2223)
-  expect after_novelties(session.play("ship, {weeks(5)} ship"), "0.2") == [
+  expect after_novelties(type_in(edit session, "ship, {weeks(5)} ship"), "0.2") == [
     `Known issue: "My shop messages sometimes arrive back to front." (complaint 2)`,
     `Known issue: "My recipe cards list salt wherever I put sugar." (complaint 1)`,
     `Known issue: "My kitchen timers mix up noon and midnight." (complaint 3)`,
@@ -146,19 +139,20 @@ test "the known issue with the most letters comes first, and then the lowest num
 
 test "a fourth known issue is only counted" {
   var session = Session.new(801)
-  expect after_novelties(session.play("ship, {weeks(5)} ship, next, next, ship"), "0.3") == [
-    `Known issue: "My oven schedules recommend baking at 662 degrees." (complaint 2)`,
-    no_carrier,
-    `Known issue: "My oven schedules never mention the bottom tray." (complaint 3)`,
-    "And 1 more, which gives Crumb its character.",
-  ]
+  expect after_novelties(type_in(edit session, "ship, {weeks(5)} ship, next, next, ship"), "0.3")
+    == [
+      `Known issue: "My oven schedules recommend baking at 662 degrees." (complaint 2)`,
+      no_carrier,
+      `Known issue: "My oven schedules never mention the bottom tray." (complaint 3)`,
+      "And 1 more, which gives Crumb its character.",
+    ]
 
-  expect after_novelties(session.play("releases"), "0.2") == [no_carrier]
+  expect after_novelties(type_in(edit session, "releases"), "0.2") == [no_carrier]
 }
 
 test "of six known issues, three are counted" {
   var session = Session.new(565)
-  page = session.play("ship, {weeks(5)} ship, {weeks(4)} ship")
+  page = type_in(edit session, "ship, {weeks(5)} ship, {weeks(4)} ship")
   expect page.contains("| 6 unsolved")
   expect after_novelties(page, "0.3") == [
     `Known issue: "My bookings go straight from Saturday to Monday." (complaint 5)`,
@@ -170,17 +164,17 @@ test "of six known issues, three are counted" {
 
 test "a known issue doesn't give away a part that the player has yet to find" {
   var session = Session.new(1)
-  expect reading.unwrapped(session.play("ship, {weeks(5)} inbox"))
+  expect reading.unwrapped(type_in(edit session, "ship, {weeks(5)} inbox"))
     .contains(`O'Brien": 1 letter, about recipes. It's in storage or recipes.`)
   as_written = `Known issue: "My recipe cards go blank if anyone is called O'Brien." (complaint 1)`
-  expect bullets(session.play("ship"), "0.2").has(as_written)
+  expect bullets(type_in(edit session, "ship"), "0.2").has(as_written)
 
   // Once the search has come down to storage, there's nothing left to give away.
-  expect reading.unwrapped(session.play("otto complaint 1, next, inbox"))
+  expect reading.unwrapped(type_in(edit session, "otto complaint 1, next, inbox"))
     .contains(`O'Brien": 1 letter, about recipes. It's in storage.`)
-  expect bullets(session.play("ship"), "0.3")
+  expect bullets(type_in(edit session, "ship"), "0.3")
     .has(`Known issue: "My saved files go blank if anyone is called O'Brien." (complaint 1)`)
-  expect bullets(session.play("releases"), "0.2").has(as_written)
+  expect bullets(type_in(edit session, "releases"), "0.2").has(as_written)
 }
 
 // What the ticket has the notes end with, going by the letters, the reports and the inbox. It never
