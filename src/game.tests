@@ -1,5 +1,7 @@
 import random { Rng }
 import ./planning { Task }
+import ./session { Session }
+import ./typing { type_in, weeks }
 
 fn Game.tasks(self) -> List<Task> { @plan().map(duty => duty.task) }
 
@@ -150,6 +152,23 @@ test "a release holds the finished parts as they were that Friday, and costs pos
   game.skip(8)
   expect game.workshop.snapshot() != shipped
   expect game.market.releases == [Release { week: 1, build: shipped }]
+}
+
+test "fixes that aren't shipped make no difference to any customer" (seed: u32) {
+  set_time_limit(120s)
+  var idle = Session.new(seed)
+  _ = type_in(edit idle, "{weeks(10)} ship")
+
+  var busy = copy idle
+  _ = type_in(edit busy, "mina cleanup, otto tests, priya complaints")
+  while idle.game.can_pay_wages() {
+    _ = idle.respond("next")
+    _ = busy.respond("next")
+    expect busy.game.market.letters == idle.game.market.letters
+    expect busy.game.market.customers == idle.game.market.customers
+  }
+
+  expect busy.game.workshop.bugs.any(bug => bug.fix is not none)
 }
 
 test "postage can't be paid from an empty account" {

@@ -2,6 +2,8 @@
 import ./notebook
 import ./product { Part, Web }
 import ./reading
+import ./session { Session }
+import ./typing { last_reply, type_in }
 import ./workshop
 
 test "the reports tell of every install, fix, finished part and piece of logging" (seed: u32) {
@@ -127,6 +129,24 @@ test "a tangle that slowed the work is reported, though it's cleaned up later in
   game.assign([:priya], :cleanup(:money))
   game.next_week()
   expect report(game).contains("Mina worked on orders (22%), cursing the tangle in money.")
+}
+
+test "a fix points down to a complaint in the same report, and its cause has one full stop" {
+  var session = Session.new(4)
+  report = reading.unwrapped(type_in(edit session, "ship, next, all tests, next"))
+  (work, letters) = report.cut_text(".-- NEW complaint 1,")
+  expect letters is not none
+  expect work.contains(
+    "Otto wrote tests for clock, and some failed. FIXED: twelve hours were added to 12 p.m. "
+      + "That explains the new complaint 1, below."
+  )
+  expect session.respond("quit").contains("\nBug 2: in clock, twelve hours were added to 12 p.m.\n")
+}
+
+test "one report can explain both a new complaint and an older one" {
+  report = reading.unwrapped(last_reply(272, "ship, next, all tests, next"))
+  expect report.contains("That explains the new complaint 2, below. * Otto ")
+  expect report.contains("That explains complaint 1. * Priya ")
 }
 
 test "the report of a house call names everyone who was visited" {

@@ -1,4 +1,6 @@
 import ./product { Web }
+import ./session { Session }
+import ./typing { type_in, weeks }
 
 // There are just four customers, so that complaints often share them.
 type Customer = Int where 0 <= it <= 3
@@ -53,4 +55,37 @@ test "a courier keeps a complaint just if the week has left it at the same stage
   job = Job.complaints(Lead { number: 1, hunch: :clock })
   expect job_after_trip(job, [], [before], [Complaint { ..before, status: now }])
     == if is_kept { job } else { :complaints(none) }
+}
+
+fn shows_plan(reply: Str, mina: Str, otto: Str, priya: Str) -> Bool {
+  reply.ends_with("Next week: Mina {mina}\n           Otto {otto}\n           Priya {priya}\n")
+}
+
+test "the plan warns of builders whose part will be finished, when there's no other" {
+  var session = Session.new(1)
+  plan = type_in(edit session, weeks(9))
+  expect shows_plan(plan, "builds orders", "has NOTHING TO DO", "has NOTHING TO DO")
+  report = type_in(edit session, "otto tests, next")
+  expect report.contains("Mina finished orders!") and report.contains("Otto wrote tests")
+  expect report.contains("Priya had nothing to do")
+}
+
+test "a builder whose part will be finished takes another, even if the player named it" {
+  var session = Session.new(1)
+  plan = type_in(edit session, weeks(12) + each("", "priya features invoices"))
+  expect shows_plan(plan, "builds invoices", "builds vans", "builds vans")
+  report = session.respond("next")
+  expect report.contains("Mina finished invoices!")
+  expect report.contains("Otto worked on vans (33%)")
+  expect report.contains("Priya worked on vans (50%)")
+}
+
+test "the plan counts a tangle, and a cleanup of it earlier in the week" {
+  var session = Session.new(1)
+  plan = type_in(edit session, "{weeks(8)} priya tests, next, mina tests, next, priya features")
+  expect session.game.workshop.percent_built(:orders) == 86
+  expect plan.ends_with("Otto builds orders\n           Priya builds orders\n")
+  replanned = session.respond("mina cleanup money")
+  expect shows_plan(replanned, "cleans up money", "builds orders", "has NOTHING TO DO")
+  expect session.respond("next").contains("Otto finished orders!")
 }

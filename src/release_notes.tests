@@ -177,8 +177,9 @@ test "a known issue doesn't give away a part that the player has yet to find" {
   expect bullets(type_in(edit session, "releases"), "0.2").has(as_written)
 }
 
-// What the ticket has the notes end with, going by the letters, the reports and the inbox. It never
-// looks up which part a fault is in, so notes that agree with it can't give that away.
+// Returns the known issues that the notes should end with, going by the letters, the reports and
+// the inbox. It never looks up which part a fault is in, so notes that agree with it can't give
+// that away.
 fn expected_admissions(record: Notebook, inbox_page: Str) -> List<Text> {
   highest = record.letters.map(letter => letter.number).max() else 0
   var lines = List<Text>(), rest = 0

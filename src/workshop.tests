@@ -3,6 +3,8 @@ import ./planning { Job }
 import ./players
 import ./reading
 import ./screens
+import ./session { Session }
+import ./typing { type_in, weeks }
 
 fn new_workshop(seed: u32) -> Workshop { Workshop.new(Web.new(seed), seed) }
 
@@ -156,6 +158,20 @@ test "one roll decides whether a search is lost, and it never is where the map s
     // The rest of the game has the same luck, whatever the odds were.
     expect workshop.rng.below(1_000_000) == rng.below(1_000_000)
   }
+}
+
+test "a search isn't lost in a part that the map calls tidy, though it can be in a messy one" {
+  var session = Session.new(5)
+  map = type_in(edit session, "ship, {weeks(5)} ship, {weeks(2)} map")
+  code = reading.map_column(map, "CODE")
+  expect code[:accounts].starts_with("tidy") and code[:recipes].starts_with("messy")
+
+  report = reading.unwrapped(type_in(edit session, "all complaints, next"))
+  expect report.contains("Mina took up complaint 1. The mess in recipes made the logs unreadable.")
+  expect report.contains(
+    "Otto took up complaint 2. There it was, in accounts! "
+      + "FIXED: a password was compared only as far as it had been typed."
+  )
 }
 
 test "a right hunch skips the trail, and a wrong one loses no ground" {

@@ -1,0 +1,37 @@
+// What the player is told of a line that's refused, or isn't understood.
+import ./session { Session }
+import ./typing { last_reply, type_in, weeks }
+
+test "an order with no job, or an unknown one, is told of all five" {
+  expect last_reply(1, each("otto", "otto dance", "all dance"))
+    == "Which job? There's features, tests, cleanup, complaints and deliver.\n"
+}
+
+test "a move that can't be paid for, or comes too soon, is refused in words" {
+  var session = Session.new(1)
+  expect session.respond("launch").starts_with("Crumb isn't finished.") and not session.is_over
+  _ = type_in(edit session, weeks(26))
+  expect session.respond("next").starts_with("You can't pay for another week.")
+  expect session.respond("ship") == "You can't afford the stamps.\n"
+  expect session.respond("launch").contains("reviews Crumb 1.0") and session.is_over
+}
+
+test "stamps that would take the last week's wages are refused" {
+  var session = Session.new(1)
+  _ = type_in(edit session, "all tests, {weeks(25)}")
+  expect session.game.cash == 3000
+  expect session.respond("ship") == "The stamps would leave too little for next week's wages.\n"
+  expect session.respond("releases") == "You haven't shipped anything.\n"
+  expect session.respond("next").contains("== Friday of week 26 ==")
+}
+
+test "stamps that leave just the wages are sold, but not twice in a Friday" {
+  var session = Session.new(1)
+  _ = type_in(edit session, "all tests, {weeks(19)} ship, next, ship, {weeks(5)}")
+  expect session.game.cash == 3400
+  expect session.respond("ship").contains("== Crumb 0.3: release notes")
+  expect session.game.cash == 3000
+  expect session.respond("ship")
+    == "You've shipped once this Friday, and the post office has closed.\n"
+  expect session.respond("next").contains("== Friday of week 26 ==")
+}
