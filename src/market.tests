@@ -62,41 +62,27 @@ test "a posted fix helps only those who have installed it" {
   expect late_letters > 0 and thanks > 0
 }
 
-test "until someone installs it, a disk with every fix is no better than one with none" (
+test "until someone installs it, a disk with every fix is the same as one with none, or no disk" (
   seed: u32,
 ) {
   // So few parts attract just one customer, so nobody else's install ends the comparison.
   parts: List<Part> = [:storage, :clock, :network]
   faults = Fault.all.filter(fault => parts.has(fault.part))
-  broken = Release { week: 0, build: Build { parts, faults, logged: [] } }
-  var market = Market.new(Web.new(seed), seed)
-  market.post(broken)
-  _ = market.pass(1)
+  broken = Build { parts, faults, logged: [] }
+  var no_disk = Market.new(Web.new(seed), seed)
+  no_disk.post(Release { week: 0, build: broken })
+  [:joined(baker)] = no_disk.pass(1) else panic("so few parts attract just one customer")
 
-  var mended = copy market
-  market.post(broken)
-  mended.post(Release { ..broken, build: Build { ..broken.build, faults: [] } })
-  for week in 2..20 {
-    news = market.pass_week(week)
-    expect mended.pass_week(week).first() == news.first()
-    if not news.is_empty() { return }
-    expect mended.customers == market.customers and mended.letters == market.letters
-  }
-}
-
-test "until someone installs it, a disk with every fix is no different from no disk" (seed: u32) {
-  parts: List<Part> = [:storage, :clock, :network]
-  faults = Fault.all.filter(fault => parts.has(fault.part))
-  var market = Market.new(Web.new(seed), seed)
-  market.post(Release { week: 0, build: Build { parts, faults, logged: [] } })
-  [:joined(baker)] = market.pass(1) else panic("so few parts attract just one customer")
-
-  var mended = copy market
-  mended.post(Release { week: 1, build: Build { parts, faults: [], logged: [] } })
+  var no_fixes = copy no_disk, all_fixes = copy no_disk
+  no_fixes.post(Release { week: 1, build: broken })
+  all_fixes.post(Release { week: 1, build: Build { ..broken, faults: [] } })
   for week in 2..100 {
-    _ = market.pass_week(week)
-    if mended.pass_week(week).has(:installed(baker)) { return }
-    expect mended.customers == market.customers and mended.letters == market.letters
+    _ = no_disk.pass_week(week)
+    news = all_fixes.pass_week(week)
+    expect no_fixes.pass_week(week).first() == news.first()
+    if news.has(:installed(baker)) { return }
+    expect all_fixes.customers == no_disk.customers and all_fixes.letters == no_disk.letters
+    expect all_fixes.customers == no_fixes.customers and all_fixes.letters == no_fixes.letters
   }
 }
 
