@@ -2,6 +2,8 @@ import ./notebook { Notebook }
 import ./product { Part }
 import ./reading { dependents, unwrapped }
 import ./screens
+import ./session { Session }
+import ./typing { type_in, weeks }
 
 test "the inbox says of each complaint just what the letters and reports have shown" (seed: u32) {
   set_time_limit(120s)
@@ -63,4 +65,14 @@ fn expected_outlook(notes: Notebook, number: Int, above: Map<Part, Set<Part>>) -
   suspects =
     Part.all.filter(part => not cleared.has(part) and affected.all(other => above[part].has(other)))
   "{if has_vanished { "It VANISHED, so it's a timing fault. " } else { "" }}It's in {product.names(suspects, "or")}."
+}
+
+test "the inbox ends with advice on timing faults only once one has vanished" {
+  var session = Session.new(1)
+  expect unwrapped(type_in(edit session, "ship, {weeks(5)} ship, {weeks(2)} inbox"))
+    .ends_with(`in triplicate": 1 letter, about money. It's in clock, network or money.`)
+  expect unwrapped(type_in(edit session, "priya complaint 2, next, inbox")).ends_with(
+    "A timing fault vanishes whenever someone investigates. Tests can corner it in its own part, "
+      + "once cleanup has taken any logging out of there. Or ship with the logging in, and hope."
+  )
 }

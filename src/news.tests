@@ -3,7 +3,7 @@ import ./notebook
 import ./product { Part, Web }
 import ./reading
 import ./session { Session }
-import ./typing { last_reply, type_in }
+import ./typing { last_reply, type_in, weeks }
 import ./workshop
 
 test "the reports tell of every install, fix, finished part and piece of logging" (seed: u32) {
@@ -147,6 +147,16 @@ test "one report can explain both a new complaint and an older one" {
   report = reading.unwrapped(last_reply(272, "ship, next, all tests, next"))
   expect report.contains("That explains the new complaint 2, below. * Otto ")
   expect report.contains("That explains complaint 1. * Priya ")
+}
+
+test "each programmer with nothing to do has a pastime of their own" {
+  report = reading.unwrapped(last_reply(1, weeks(15)))
+  expect report.starts_with("== Friday of week 15 ==")
+  expect report.contains(
+    "* Mina had nothing to do, and changed every tab to spaces, and then back. "
+      + "* Otto had nothing to do, and set a new record at Minesweeper. "
+      + "* Priya had nothing to do, and rewrote the coffee rota as a state machine. "
+  )
 }
 
 test "the report of a house call names everyone who was visited" {

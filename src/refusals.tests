@@ -7,6 +7,30 @@ test "an order with no job, or an unknown one, is told of all five" {
     == "Which job? There's features, tests, cleanup, complaints and deliver.\n"
 }
 
+test "a complaint that's named in words, or a command with a word too many, gets advice" {
+  expect last_reply(1, "priya complaint one")
+    == "Name a complaint by its number, as in \"priya complaint 2\".\n"
+  expect last_reply(1, "next 2")
+    == "That command has too many words. Type \"help\" to see how it goes.\n"
+}
+
+test "a job on a part that's finished, blocked or not begun is refused in words" {
+  var session = Session.new(1)
+  expect session.respond("mina features clock") == "The clock part is finished already.\n"
+  expect session.respond("mina features orders")
+    == "Work on orders has to wait for money and pantry.\n"
+  expect session.respond("otto tests vans") == "There's no code in vans yet.\n"
+}
+
+test "a job on a complaint that's missing, fixed or closed is refused in words" {
+  var session = Session.new(1)
+  expect session.respond("priya complaint 1")
+    == "There's no such complaint. Type \"inbox\" to see them.\n"
+  expect type_in(edit session, "ship, n, n, priya complaint 1, n, priya complaint 1")
+    == "That one is fixed, but there's nothing to give them until you ship.\n"
+  expect type_in(edit session, "ship, n, priya complaint 1") == "That complaint is closed.\n"
+}
+
 test "a move that can't be paid for, or comes too soon, is refused in words" {
   var session = Session.new(1)
   expect session.respond("launch").starts_with("Crumb isn't finished.") and not session.is_over

@@ -1,5 +1,7 @@
 import ./notebook
 import ./reading
+import ./session { Session }
+import ./typing { type_in, weeks }
 
 test "the map shows each part's state, and the parts below it" {
   var game = Game.new(1)
@@ -30,6 +32,21 @@ test "the map shows each part's state, and the parts below it" {
 test "the map shows just the links that symptoms spread along" (seed: u32) {
   game = Game.new(seed)
   expect reading.links_on_map(map(game.workshop)) == Set.of(game.market.web.links)
+}
+
+test "the customers are listed with their versions, moods and habits" {
+  var session = Session.new(1)
+  expect session.respond("customers") == "You have no customers. They come after you ship.\n"
+  expect type_in(edit session, "ship, {weeks(5)} ship, {weeks(4)} customers") == """
+
+    CUSTOMER      RUNS  MOOD       HABIT
+    Thierry       0.2   content    takes a while
+    Mrs. Pym      0.2   FURIOUS    takes a while
+    Ms. Voss      0.2   gone       distrusts new disks
+    Moonbeam      0.2   FURIOUS    distrusts new disks
+    Sister Agnes  0.2   grumbling  takes a while
+
+    """
 }
 
 test "the map, the customers and the status agree with the reports" (seed: u32) {

@@ -2,6 +2,7 @@ import ./notebook
 import ./players { Style }
 import ./reading
 import ./session { Session }
+import ./typing { last_reply, weeks }
 
 test "the score adds up parts and cash, and takes off bugs and logging" {
   build = Build { parts: Part.all, faults: [:epoch, :torn_tick, :early_save], logged: [:clock] }
@@ -22,6 +23,24 @@ test stars {
   70, true => 4
   89, true => 4
   90, true => 5
+}
+
+test "with nothing released, quitting tells the bugs' lives and brings no review" {
+  ending = last_reply(1, "{weeks(15)} quit")
+  expect ending.starts_with("\n== The lives of the bugs ==") and ending.contains("\nBug 1: ")
+  expect ending.ends_with("\nYou hand in the keys. Crumb is never released.\n")
+  expect not ending.contains("Byte & Batter")
+}
+
+test "the prototype alone gets one star" {
+  review = last_reply(1, "ship, quit")
+  expect reading.unwrapped(review).contains("SCORE -16 [")
+  expect review.ends_with("""
+
+      [*    ] 1 star out of 5 (an unfinished product gets two at most)
+      "The disk makes a serviceable coaster." The laundry expands upstairs.
+
+    """)
 }
 
 test "the reviewer counts what's on the disk that they were sent" (seed: u32, launches: Bool) {
