@@ -1,0 +1,151 @@
+// How a week goes: the programmers work, the customers use what they have, and jobs are renewed.
+part of game
+
+pub fn Game.next_week(edit self) {
+  claim fails == (old @cash < payroll)
+  claim if fails { identical(self, old self) }
+  claim if succeeds {
+    @week == old @week + 1
+      and @cash == old @cash - payroll + @market.income() + reward_between(old self, self)
+  }
+
+  claim if succeeds { is_settled_fairly(old self, self) }
+
+  // However many customers there are, the cash runs down, so every game ends.
+  claim if succeeds { @cash < old @cash }
+
+  // No work, however many faults it fixes, changes what's on a disk that was posted.
+  claim @market.releases == old @market.releases
+
+  // Nor does it make any difference to a customer, unless someone takes them a posted disk.
+  claim if succeeds and (every duty in old @plan() { duty.task is not :visit(_) | :deliver(_) }) {
+    promises.is_left_as(left_alone(old @market, @week), old @ledger.standing, @week, @market)
+  }
+
+  // Customers take their turns in the market's week, and at no other time.
+  claim before Market.pass_week(_, _) { market.is_nobody_given_a_turn() }
+  claim after Market.pass_week(_, _) returned _ { market.is_nobody_given_a_turn() }
+
+  // Whoever the plan shows building a part does build it.
+  claim if succeeds {
+    every duty in old @plan() {
+      any at in old @diary.size..@diary.size { honors(duty, @diary[at].event) }
+    }
+  }
+
+  // A timing fault vanishes whenever someone looks along the trail of any letter about it.
+  claim every at in old @diary.size..@diary.size {
+    agrees_with(old @market.letters, @diary[at].event)
+  }
+
+  if not @can_pay_wages() { fail Refusal.no_cash_for_payroll }
+  duties = @plan()
+  old_inbox = @complaints()
+  @cash -= payroll
+  @week += 1
+
+  for at, duty in duties {
+    // Each house call adds its own installs to the diary, so the week's record is built up in
+    // parts.
+    invariant is_recorded(old self, self)
+
+    // The week goes as the plan foresaw, so each builder finds their part unfinished.
+    invariant forecast.is_on_course(old @workshop, duties[..at], @workshop)
+    invariant every done in duties[..at] {
+      any entry in old @diary.size..@diary.size { honors(done, @diary[entry].event) }
+    }
+
+    spec before = self
+    proof forecast.can_start(old @workshop, duties[..at], @workshop)
+    @work_on(duty)
+    proof forecast.stays_on_course(old @workshop, duties, at, before.workshop, @workshop)
+    proof records_add_up(old self, before, self)
+  }
+
+  prove identical(@ledger, old @ledger)
+  prove if every duty in duties { duty.task is not :visit(_) | :deliver(_) } {
+    identical(@market, old @market)
+  }
+
+  @trade()
+  @ledger.take_request(@week, @cash, @market, @workshop)
+
+  // This comes after the customers' week, since their installs can close a courier's complaint.
+  @renew_jobs(duties, old_inbox)
+}
+
+fn Game.work_on(edit self, duty: Duty) {
+  proved require if duty.task is :build(part) { @workshop.can_build(part) }
+  claim @diary.size > old @diary.size and honors(duty, @diary[@diary.size - 1].event)
+  claim forecast.is_effect_of(duty, old @workshop, @workshop)
+  claim is_recorded(old self, self)
+  claim workshop.keeps_history(old @workshop.bugs, @workshop.bugs)
+  claim duty.task is :visit(_) | :deliver(_) or identical(@market, old @market)
+  claim every at in old @diary.size..@diary.size { agrees_with(@market.letters, @diary[at].event) }
+
+  work = @carry_out(duty)
+  spec worked = self
+  @record(:worked(duty.who, work))
+  proof records_add_up(old self, worked, self)
+}
+
+fn Game.carry_out(edit self, duty: Duty) -> Work {
+  proved require if duty.task is :build(part) { @workshop.can_build(part) }
+  claim honors(duty, :worked(duty.who, result))
+  claim forecast.is_effect_of(duty, old @workshop, @workshop)
+  claim agrees_with(@market.letters, :worked(duty.who, result))
+  claim is_recorded(old self, self)
+
+  // A house call brings the disk to its hosts, and to nobody else.
+  claim if result is :visited(hosts) { market.are_just_updated(hosts, old @market, @market) }
+  claim if duty.task is :deliver(baker) { market.are_just_updated([baker], old @market, @market) }
+
+  stamp = Stamp { week: @week, who: duty.who }
+  match duty.task {
+    :build(part) => {
+      @workshop.build(stamp, part)
+      if @workshop.is_finished(part) { return :finished(part) }
+      :built(part, @workshop.percent_built(part), @workshop.tangles_under(part))
+    }
+    :test(part) => :tested(part, @workshop.write_tests(stamp, part))
+    :clean(part) => :cleaned(part, @workshop.clean_up(stamp, part))
+    :investigate(lead) => {
+      fault = @complaints()[lead.number - 1].fault
+      if @workshop.bug(fault).fix is not none { return :not_needed }
+      evidence = Evidence { fault, trails: @market.trails(fault) }
+      :investigated(fault, @workshop.investigate(stamp, evidence, lead.hunch))
+    }
+    :visit(number) => {
+      :uninstalled(bakers) = @complaints()[number - 1].status else return :not_needed
+      @hear(@market.visit(bakers))
+      :visited(bakers)
+    }
+    :deliver(baker) => {
+      if @market.customers[baker].version == @market.releases.size - 1 { return :not_needed }
+      @hear(@market.visit([baker]))
+      :visited([baker])
+    }
+    :idle => :idled
+  }
+}
+
+// The customers use the product for a week, a promise may be settled, and those who are left pay.
+fn Game.trade(edit self) {
+  claim is_recorded(old self, self)
+  claim promises.is_left_as(left_alone(old @market, @week), old @ledger.standing, @week, @market)
+  claim every at in old @diary.size..@diary.size { @diary[at].event is :heard(_) }
+
+  @hear(@market.pass_week(@week))
+  @cash += @ledger.settle(@week, edit @market)
+  @cash += @market.income()
+}
+
+fn Game.renew_jobs(edit self, duties: [Duty], old_inbox: [Complaint]) {
+  inbox = @complaints()
+  for duty in duties {
+    @jobs[duty.who] = planning.next_job(@jobs[duty.who], duty.task, inbox)
+  }
+
+  trip = @trip.take() else return
+  @jobs[trip.courier] = planning.job_after_trip(@jobs[trip.courier], duties, old_inbox, inbox)
+}
