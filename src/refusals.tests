@@ -1,4 +1,3 @@
-// What the player is told of a line that's refused, or isn't understood.
 import ./session { Session }
 import ./typing { last_reply, type_in, weeks }
 

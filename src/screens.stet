@@ -1,7 +1,7 @@
 // The pages that the player can call up at any time.
 import unicode
 import ./deadlines
-import ./game { Game, Refusal, payroll, postage }
+import ./game { Game, payroll, postage }
 import ./market { Market }
 import ./planning { Task }
 import ./product { Part }
@@ -136,23 +136,4 @@ pub fn customers(market: Market) -> Text {
   }
 
   "\n" + unicode.format_table(rows, [])
-}
-
-pub fn refusal(reason: Refusal) -> Text {
-  paragraph(match reason {
-    :already_finished(part) => "The {part.name} part is finished already."
-    :blocked(part, blockers) => "Work on {part.name} has to wait for {product.names(blockers)}."
-    :not_started(part) => "There's no code in {part.name} yet."
-    :no_such_complaint => `There's no such complaint. Type "inbox" to see them.`
-    :fix_not_shipped => "That one is fixed, but there's nothing to give them until you ship."
-    :complaint_closed => "That complaint is closed."
-    :no_cash_for_payroll => `You can't pay for another week. Type "launch".`
-    :unfinished => `Crumb isn't finished. You can "ship" what there is, or "quit".`
-    :no_cash_for_postage => "You can't afford the stamps."
-    :postage_takes_wages => "The stamps would leave too little for next week's wages."
-    :already_shipped => "You've shipped once this Friday, and the post office has closed."
-    :no_request => "Nobody is waiting for an answer."
-    :nothing_to_deliver => "There's nothing to deliver yet."
-    :too_many_couriers => "One person can carry a disk."
-  })
 }

@@ -1,13 +1,12 @@
 // The conversation with the player: a line comes in, and whole lines go out.
 import ./biography
-import ./commands { Command, Mistake }
+import ./commands { Command }
 import ./deadlines
 import ./game { Game }
 import ./inbox
 import ./mail
 import ./news
-import ./product { Part }
-import ./prose
+import ./refusals
 import ./release_notes
 import ./screens
 import ./verdict { ReviewCopy }
@@ -25,8 +24,8 @@ pub fn Session.respond(edit self, line: Str) -> Text {
   claim Session.obey returned _ or identical(self, old self)
 
   if line.is_blank() { return "" }
-  command = commands.parse(line) catch mistake { return advice(mistake) }
-  @obey(command) catch reason { screens.refusal(reason) }
+  command = commands.parse(line) catch mistake { return refusals.advice(mistake) }
+  @obey(command) catch reason { refusals.explanation(reason) }
 }
 
 fn Session.obey(edit self, command: Command) -> Text {
@@ -99,14 +98,4 @@ fn Session.end(edit self) {
 
 fn Session.review(self, sent: ReviewCopy) -> Text {
   biography.page(@game, sent) + deadlines.page(@game) + verdict.page(@game, sent)
-}
-
-fn advice(mistake: Mistake) -> Text {
-  prose.paragraph(match mistake {
-    :unknown_command => `That isn't a command. Type "help" to see them.`
-    :unknown_job => "Which job? There's {prose.listing(commands.job_names())}."
-    :unknown_part => "Which part? There's {product.names(Part.all)}."
-    :not_a_number => `Name a complaint by its number, as in "priya complaint 2".`
-    :extra_words => `That command has too many words. Type "help" to see how it goes.`
-  })
 }
