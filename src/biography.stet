@@ -1,6 +1,7 @@
 // The part of the final review that tells each bug's life story.
 import ./bakers
 import ./builds { Symptom }
+import ./complaints
 import ./faults { Fault }
 import ./game { Game }
 import ./product
@@ -12,7 +13,8 @@ import ./workshop { Bug, Method }
 // `sent` is none if nothing was ever released.
 pub fn page(game: Game, sent: ReviewCopy?) -> Text {
   bugs = game.workshop.bugs
-  unheard = bugs.count(bug => bug.fix is none and game.market.complaint_number(bug.fault) is none)
+  reported = complaints.reported_faults(game.market)
+  unheard = bugs.count(bug => bug.fix is none and not reported.has(bug.fault))
   var page = heading("The lives of the bugs")
   page.add(
     paragraph(
@@ -79,9 +81,9 @@ fn versions(numbers: [Int]) -> Text {
 }
 
 fn notoriety(game: Game, fault: Fault) -> List<Text> {
-  letters = game.market.letters.filter(letter => letter.symptom.fault == fault)
+  letters = complaints.letters_about(game.market, fault)
   first = letters.first() else return ["Nobody ever wrote about it."]
-  number = game.market.complaint_number(fault) else panic("a letter is a complaint")
+  number = complaints.number_of(game.market, fault)
   var sentences: List<Text> = [
     "In week {first.week} it surfaced {route(first.symptom)}, as complaint {number}.",
   ]

@@ -1,5 +1,7 @@
-// The complaints desk: what the letters and the programmers' notes say about each complaint.
+// The complaints desk. It files the letters about each fault as one numbered complaint, and says
+// what those and the programmers' notes show.
 import ./bakers { Baker }
+import ./builds { Trail }
 import ./faults { Fault }
 import ./market { KnownIssue, Letter, Market }
 import ./product { Part }
@@ -14,24 +16,65 @@ pub type Status =
 
 pub data Complaint { number: Int, fault: Fault, letters: List<Letter>, status: Status }
 
+// Returns the inbox, which has every complaint so far, including those that are closed.
 pub fn all(market: Market, workshop: Workshop) -> List<Complaint> {
-  claim result.map(complaint => complaint.fault) == market.complaints()
+  claim result.map(complaint => complaint.fault) == reported_faults(market)
+  claim every complaint in result { complaint.letters == letters_about(market, complaint.fault) }
   claim every complaint in result {
     complaint.is_unsolved() == is_unfixed(workshop, complaint.fault)
   }
 
-  var complaints = List<Complaint>()
-  for at, fault in market.complaints() {
-    letters = market.letters.filter(letter => letter.symptom.fault == fault)
-    complaints.push(Complaint {
-      number: at + 1,
+  reported = reported_faults(market)
+  var inbox = List<Complaint>()
+  for fault in reported {
+    inbox.push(Complaint {
+      number: number_among(reported, fault),
       fault,
-      letters,
+      letters: letters_about(market, fault),
       status: status(market, workshop, fault),
     })
   }
 
-  complaints
+  inbox
+}
+
+// Returns the faults that anyone has written about, in the order of their first letters.
+pub fn reported_faults(market: Market) -> List<Fault> {
+  claim every fault: Fault {
+    result.has(fault) == (any letter in market.letters { letter.symptom.fault == fault })
+  }
+
+  Set.of(market.letters.map(letter => letter.symptom.fault)).keys()
+}
+
+// The player knows a complaint by its place among the reported faults, counting from 1.
+pub fn number_among(reported: [Fault], fault: Fault) -> Int {
+  at = reported.find(fault) else panic("a complaint is named only once it has a letter")
+  at + 1
+}
+
+pub fn number_of(market: Market, fault: Fault) -> Int {
+  number_among(reported_faults(market), fault)
+}
+
+// Returns the letters about this fault, oldest first.
+pub fn letters_about(market: Market, fault: Fault) -> List<Letter> {
+  market.letters.filter(letter => letter.symptom.fault == fault)
+}
+
+// Says whether a complaint about this fault is new to a player who has read these letters.
+pub fn is_new(fault: Fault, already_read: [Letter]) -> Bool {
+  not already_read.any(letter => letter.symptom.fault == fault)
+}
+
+// Looks up a number that the player typed.
+pub fn find(inbox: [Complaint], number: Int) -> read Complaint? {
+  inbox.first_where(complaint => complaint.number == number)
+}
+
+// Looks up the number in a job or a task.
+pub fn numbered(inbox: [Complaint], number: Int) -> read Complaint {
+  find(inbox, number) else panic("a job is refused unless its complaint exists")
 }
 
 spec fn is_unfixed(workshop: Workshop, fault: Fault) -> Bool {
@@ -71,6 +114,9 @@ pub fn Complaint.is_unsolved(self) -> Bool { @status is :open | :vanished }
 pub fn Complaint.waiting(self) -> List<Baker> {
   if @status is :uninstalled(bakers) { bakers } else { [] }
 }
+
+// Returns the trail of each of its letters, oldest first.
+pub fn Complaint.trails(self) -> List<Trail> { @letters.map(letter => letter.symptom.trail) }
 
 // Returns the parts where the letters say that it was seen.
 pub fn Complaint.sightings(self) -> List<Part> {

@@ -1,4 +1,5 @@
 // What the player is told about requests and promises.
+import ./complaints
 import ./game { Game }
 import ./mail
 import ./market { Market }
@@ -61,9 +62,6 @@ pub fn page(game: Game) -> Text {
 fn subject(market: Market, wish: Wish) -> Text {
   match wish {
     :part(part) => part.name
-    :cure(fault) => {
-      number = market.complaint_number(fault) else panic("a cure is asked for by a letter's writer")
-      "complaint {number}"
-    }
+    :cure(fault) => "complaint {complaints.number_of(market, fault)}"
   }
 }

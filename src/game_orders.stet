@@ -23,10 +23,9 @@ fn Game.objection(self, job: Job) -> Refusal? {
 
 fn Game.objection_to(self, lead: Lead) -> Refusal? {
   inbox = @complaints()
-  if not 1 <= lead.number <= inbox.size { return :no_such_complaint }
-  status = inbox[lead.number - 1].status
-  if status == :unshipped { return :fix_not_shipped }
-  if status == :closed { return :complaint_closed }
+  complaint = complaints.find(inbox, lead.number) else return :no_such_complaint
+  if complaint.status == :unshipped { return :fix_not_shipped }
+  if complaint.status == :closed { return :complaint_closed }
   if lead.hunch is some(part) and not @workshop.is_started(part) { return :not_started(part) }
   none
 }

@@ -39,7 +39,7 @@ fn Game.todays_release(self) -> Release {
 
   // A complaint's part was on an earlier disk, so its fault is on this one unless it's been fixed.
   prove every letter in @market.letters { @workshop.is_finished(letter.symptom.fault.part) }
-  prove every complaint in inbox { @market.complaints().has(complaint.fault) }
+  prove every complaint in inbox { complaints.reported_faults(@market).has(complaint.fault) }
   prove every complaint in inbox { build.parts.has(complaint.fault.part) }
   prove every complaint in inbox { complaint.is_unsolved() == build.faults.has(complaint.fault) }
   prove every letter in @market.letters {
@@ -49,7 +49,7 @@ fn Game.todays_release(self) -> Release {
   Release {
     week: @week,
     build,
-    complaints: @market.complaints(),
+    reported_faults: complaints.reported_faults(@market),
     known_issues: complaints.known_issues(inbox, @workshop),
   }
 }

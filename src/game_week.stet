@@ -110,13 +110,18 @@ fn Game.carry_out(edit self, duty: Duty) -> Work {
     :test(part) => :tested(part, @workshop.write_tests(stamp, part))
     :clean(part) => :cleaned(part, @workshop.clean_up(stamp, part))
     :investigate(lead) => {
-      fault = @complaints()[lead.number - 1].fault
-      if @workshop.bug(fault).fix is not none { return :not_needed }
-      evidence = Evidence { fault, trails: @market.trails(fault) }
-      :investigated(fault, @workshop.investigate(stamp, evidence, lead.hunch))
+      inbox = @complaints()
+      complaint = complaints.numbered(inbox, lead.number)
+      if not complaint.is_unsolved() { return :not_needed }
+
+      // The evidence is every letter about the fault, and no other.
+      prove complaint.letters == complaints.letters_about(@market, complaint.fault)
+      evidence = Evidence { fault: complaint.fault, trails: complaint.trails() }
+      :investigated(complaint.fault, @workshop.investigate(stamp, evidence, lead.hunch))
     }
     :visit(number) => {
-      :uninstalled(bakers) = @complaints()[number - 1].status else return :not_needed
+      :uninstalled(bakers) =
+        complaints.numbered(@complaints(), number).status else return :not_needed
       @hear(@market.visit(bakers))
       :visited(bakers)
     }

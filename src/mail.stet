@@ -1,5 +1,6 @@
 // The customers' letters, each in its writer's own voice.
 import ./bakers { Baker }
+import ./complaints
 import ./faults { Fault }
 import ./market { Letter, Market, Mood }
 import ./promises
@@ -111,8 +112,8 @@ pub fn archive(market: Market) -> Text {
 pub fn complaint(market: Market, at: Int) -> Text {
   letter = market.letters[at]
   earlier = market.letters[..at]
-  is_new = not earlier.any(other => other.symptom.fault == letter.symptom.fault)
-  number = market.complaint_number(letter.symptom.fault) else panic("this letter is one")
+  is_new = complaints.is_new(letter.symptom.fault, earlier)
+  number = complaints.number_of(market, letter.symptom.fault)
   label = "{if is_new { "NEW complaint" } else { "Complaint" }} {number}"
   ending = if letter.mood == :leaving { ", who CANCELS" } else { "" }
   sheet(
@@ -133,7 +134,7 @@ fn body(letter: Letter, earlier: [Letter]) -> Text {
 }
 
 pub fn thanks(market: Market, baker: Baker, fault: Fault) -> Text {
-  number = market.complaint_number(fault) else panic("only someone who complained gives thanks")
+  number = complaints.number_of(market, fault)
   sheet("A postcard from {baker.title}, about complaint {number}", "It's stopped! {praise(baker)}")
 }
 

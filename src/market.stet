@@ -4,7 +4,7 @@ part market_week, market_claims
 
 import random { Rng }
 import ./bakers { Baker }
-import ./builds { Build, Symptom, Trail }
+import ./builds { Build, Symptom }
 import ./dice
 import ./faults { Fault }
 import ./product { Part, Web }
@@ -17,7 +17,7 @@ pub const fee = 120
 pub data Release {
   week: Int,
   build: Build,
-  complaints: List<Fault> = [],         // The first is complaint 1.
+  reported_faults: List<Fault> = [],    // These had a complaint number by then.
   known_issues: List<KnownIssue> = [],  // The most pressing is first.
 }
 
@@ -94,24 +94,6 @@ pub fn Market.has_subscriber(self, baker: Baker) -> Bool {
 }
 
 pub fn Market.income(self) -> Int { @subscribers().size * fee }
-
-// Letters that describe the same effect are filed as one complaint. This returns the fault behind
-// each complaint, in the order that they first came in.
-pub fn Market.complaints(self) -> List<Fault> {
-  claim every fault: Fault {
-    result.has(fault) == (any letter in @letters { letter.symptom.fault == fault })
-  }
-
-  Set.of(@letters.map(letter => letter.symptom.fault)).keys()
-}
-
-// The player knows a complaint by this number, which starts at 1.
-pub fn Market.complaint_number(self, fault: Fault) -> Int? { (try @complaints().find(fault)) + 1 }
-
-// Returns the trail of each letter about this fault, oldest first.
-pub fn Market.trails(self, fault: Fault) -> List<Trail> {
-  @letters.filter(letter => letter.symptom.fault == fault).map(letter => letter.symptom.trail)
-}
 
 pub fn Market.build_run_by(self, baker: Baker) -> read Build {
   @releases[@customers[baker].version].build

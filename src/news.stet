@@ -1,5 +1,6 @@
 // The report that's printed after each week.
 import ./bakers { Baker }
+import ./complaints
 import ./deadlines
 import ./events { Work }
 import ./faults { Fault }
@@ -64,7 +65,7 @@ fn account(game: Game, work: Work, variety: Int) -> Text {
     :tested(part, caught) => "wrote tests for {part.name}, and some failed.{fixes(game, caught)}"
     :cleaned(part, removed) => "cleaned up {part.name}.{fixes(game, removed)}"
     :investigated(fault, looks) => {
-      number = game.market.complaint_number(fault) else panic("only a complaint is investigated")
+      number = complaints.number_of(game.market, fault)
       "took up complaint {number}. {looks.map(look => finding(look, fault)).join(" ")}"
     }
     :visited(hosts) => "called on {bakers.titles(hosts)} with a disk, and came home floury."
@@ -90,10 +91,15 @@ fn fixes(game: Game, faults: [Fault]) -> Text {
 
 // The week's letters are printed after its work, so the player has yet to read a new complaint.
 fn explanation(game: Game, fault: Fault) -> Text {
-  number = game.market.complaint_number(fault) else return ""
-  if game.market.letters.any(letter => letter.symptom.fault == fault and letter.week < game.week) {
-    " That explains complaint {number}."
-  } else {
+  reported = complaints.reported_faults(game.market)
+  if not reported.has(fault) { return "" }
+
+  number = complaints.number_among(reported, fault)
+  letters = game.market.letters
+  already_read = letters[..letters.partition_point(letter => letter.week < game.week)]
+  if complaints.is_new(fault, already_read) {
     " That explains the new complaint {number}, below."
+  } else {
+    " That explains complaint {number}."
   }
 }

@@ -1,7 +1,7 @@
 // Turns each programmer's standing job into a task for the coming week. It goes only by what the
 // player can see, and never by a hidden fault.
 import ./bakers { Baker }
-import ./complaints { Complaint, Status }
+import ./complaints { Complaint, Status, numbered }
 import ./forecast
 import ./product { Part }
 import ./team { Programmer }
@@ -60,7 +60,7 @@ pub fn next_job(job: Job, task: Task, inbox: [Complaint]) -> Job {
     :build(part) => :features(part)
     :test(_) => :tests(none)
     :clean(_) => :cleanup(none)
-    :investigate(lead) if inbox[lead.number - 1].status == :open =>
+    :investigate(lead) if numbered(inbox, lead.number).status == :open =>
       :complaints(Lead { number: lead.number })
     :investigate(_) | :visit(_) => :complaints(none)
     :deliver(_) | :idle => job
@@ -73,7 +73,7 @@ pub fn job_after_trip(job: Job, duties: [Duty], before: [Complaint], after: [Com
   match job {
     :cleanup(some(part)) if duties.any(duty => duty.task == :clean(part)) => :cleanup(none)
     :complaints(some(lead))
-      if has_moved_on(before[lead.number - 1].status, after[lead.number - 1].status) =>
+      if has_moved_on(numbered(before, lead.number).status, numbered(after, lead.number).status) =>
         :complaints(none)
     :features(_) | :tests(_) | :cleanup(_) | :complaints(_) => job
   }
@@ -93,7 +93,7 @@ fn named_task(job: Job, workshop: Workshop, inbox: [Complaint], earlier: [Duty])
     :features(some(part)) if forecast.is_left_to_build(workshop, earlier, part) => :build(part)
     :tests(some(part)) => :test(part)
     :cleanup(some(part)) => :clean(part)
-    :complaints(some(lead)) if inbox[lead.number - 1].status is :uninstalled(_) =>
+    :complaints(some(lead)) if numbered(inbox, lead.number).status is :uninstalled(_) =>
       :visit(lead.number)
     :complaints(some(lead)) => :investigate(lead)
     :features(_) | :tests(none) | :cleanup(none) | :complaints(none) => none

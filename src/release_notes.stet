@@ -1,5 +1,6 @@
 // What the studio tells its customers about each release.
 import ./builds { Build }
+import ./complaints
 import ./faults { Fault }
 import ./market { Release }
 import ./product { Part }
@@ -32,12 +33,12 @@ fn notes(releases: [Release], version: Int) -> Text {
   }
 
   var page = prose.heading("Crumb {version_name(version)}: release notes, week {release.week}")
-  for change in changes(before, release.build, release.complaints) { page.add(bullet(change)) }
+  for change in changes(before, release.build, release.reported_faults) { page.add(bullet(change)) }
   for admission in admissions(release) { page.add(bullet(admission)) }
   page
 }
 
-fn changes(before: Build, after: Build, complaints: [Fault]) -> List<Text> {
+fn changes(before: Build, after: Build, reported: [Fault]) -> List<Text> {
   var lines = List<Text>()
   added = after.parts.filter(part => not before.parts.has(part))
   if not added.is_empty() {
@@ -45,7 +46,7 @@ fn changes(before: Build, after: Build, complaints: [Fault]) -> List<Text> {
   }
 
   for fault in before.faults {
-    if not after.faults.has(fault) { lines.push(apology(fault) + reference(fault, complaints)) }
+    if not after.faults.has(fault) { lines.push(apology(fault) + reference(fault, reported)) }
   }
 
   if after.logged.any(part => not before.logged.has(part)) {
@@ -61,7 +62,7 @@ fn changes(before: Build, after: Build, complaints: [Fault]) -> List<Text> {
 
 fn admissions(release: Release) -> List<Text> {
   var lines = release.known_issues.first_items(max_known_issues).map(issue => {
-    "Known issue: {quote(issue.fault, issue.seen_in)}{reference(issue.fault, release.complaints)}"
+    "Known issue: {quote(issue.fault, issue.seen_in)}{reference(issue.fault, release.reported_faults)}"
   })
 
   rest = release.known_issues.size - lines.size
@@ -80,7 +81,7 @@ fn apology(fault: Fault) -> Text {
 
 fn quote(fault: Fault, seen_in: Part) -> Text { "\"My {seen_in.output} {fault.effect}.\"" }
 
-fn reference(fault: Fault, complaints: [Fault]) -> Text {
-  at = complaints.find(fault) else return ""
-  " (complaint {at + 1})"
+fn reference(fault: Fault, reported: [Fault]) -> Text {
+  if not reported.has(fault) { return "" }
+  " (complaint {complaints.number_among(reported, fault)})"
 }

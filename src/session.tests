@@ -1,6 +1,7 @@
 // Whole games, typed by a player who chooses at random and makes mistakes. The checks read what's
 // printed, and compare it with the game's secrets.
 import ./bakers { Baker }
+import ./complaints
 import ./faults { Fault }
 import ./players { play_at_random }
 import ./reading { dependents, unwrapped }
@@ -57,7 +58,7 @@ test "no cause is printed until its fault is fixed, and the review tells them al
       expect not page.contains(bug.fault.cause)
 
       // Until someone writes in, there's no word of what it does either.
-      if after.market.complaint_number(bug.fault) is none {
+      if complaints.letters_about(after.market, bug.fault).is_empty() {
         expect not page.contains(bug.fault.effect)
       }
     }

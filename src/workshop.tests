@@ -296,7 +296,7 @@ test "the map, the plan and the suspects are the same without the bugs that nobo
   _ = players.play_at_random(seed, (before, _, game, _) => {
     if game.week == before.week { return }
     real = game.workshop
-    reported = game.market.complaints()
+    reported = complaints.reported_faults(game.market)
     known = Workshop {
       ..real,
       bugs: real.bugs.filter(bug => bug.fix is not none or reported.has(bug.fault)),
