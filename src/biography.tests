@@ -1,6 +1,6 @@
 import ./builds { Build }
+import ./jobs { Lead }
 import ./notebook { Ending, Notebook }
-import ./planning { Lead }
 import ./product { Part }
 import ./reading { unwrapped }
 import ./workshop { Fix, Stamp }

@@ -1,5 +1,5 @@
 // Reads a line that the player typed.
-import ./planning { Job, Lead }
+import ./jobs { Job, Lead }
 import ./product { Part }
 import ./team { Programmer }
 

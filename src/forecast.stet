@@ -1,5 +1,5 @@
 // Foresees on Friday how far the builders will get, or could get. No dice decide that.
-import ./planning { Duty, Task }
+import ./jobs { Duty, Task }
 import ./product { Part }
 import ./team { Programmer }
 import ./workshop { Workshop, tangled_mess }

@@ -7,8 +7,9 @@ import ./complaints { Complaint }
 import ./events { Entry, Event, Work }
 import ./faults { Fault }
 import ./forecast
+import ./jobs { Duty, Job, Lead, Trip }
 import ./market { Letter, Market, News, Release }
-import ./planning { Duty, Job, Lead, Trip }
+import ./planning
 import ./product { Part, Web }
 import ./promises { Ledger, Request }
 import ./team { Programmer }

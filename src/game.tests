@@ -1,5 +1,5 @@
 import random { Rng }
-import ./planning { Task }
+import ./jobs { Task }
 import ./session { Session }
 import ./typing { type_in, weeks }
 

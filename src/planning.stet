@@ -1,31 +1,11 @@
 // Turns each programmer's standing job into a task for the coming week. It goes only by what the
 // player can see, and never by a hidden fault.
-import ./bakers { Baker }
 import ./complaints { Complaint, Status, numbered }
 import ./forecast
+import ./jobs { Duty, Job, Lead, Task, Trip }
 import ./product { Part }
 import ./team { Programmer }
 import ./workshop { Workshop }
-
-// A job may name a target. Without one, or once that's done, the programmer chooses.
-pub type Job = features(Part?) | tests(Part?) | cleanup(Part?) | complaints(Lead?)
-
-// A complaint's number, and the part in which the player wants the first look.
-pub data Lead { number: Int, hunch: Part? = none }
-
-pub type Task =
-  | build(Part)
-  | test(Part)
-  | clean(Part)
-  | investigate(Lead)
-  | visit(number: Int)
-  | deliver(Baker)
-  | idle
-
-pub data Duty { who: Programmer, task: Task }
-
-// A delivery, which takes the place of the courier's job for one week.
-pub data Trip { courier: Programmer, host: Baker }
 
 // Returns a duty for each programmer, in the order that they work. Those who choose for themselves
 // keep out of the others' way.

@@ -1,3 +1,4 @@
+import ./bakers { Baker }
 import ./product { Web }
 import ./session { Session }
 import ./typing { type_in, weeks }

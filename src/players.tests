@@ -1,7 +1,7 @@
 // Scripted and random players, for the tests that need whole games.
 import random { Rng }
 import ./game { Game, payroll, postage }
-import ./planning { Job, Lead }
+import ./jobs { Job, Lead }
 import ./product { Part }
 import ./session { Session }
 import ./team { Programmer }

@@ -1,7 +1,7 @@
 // A model of requests, promises and deliveries, which goes by what random games print.
 import ./game { Game }
+import ./jobs { Job }
 import ./notebook { Ending, Notebook }
-import ./planning { Job }
 import ./players
 import ./reading { unwrapped }
 import ./screens

@@ -2,8 +2,8 @@
 import unicode
 import ./deadlines
 import ./game { Game, payroll, postage }
+import ./jobs { Task }
 import ./market { Market }
-import ./planning { Task }
 import ./product { Part }
 import ./promises
 import ./prose { bullet, dollars, heading, paragraph }

@@ -1,5 +1,6 @@
 import ./complaints
-import ./planning { Job }
+import ./jobs { Job }
+import ./planning
 import ./players
 import ./reading
 import ./screens
