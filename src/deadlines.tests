@@ -260,7 +260,7 @@ test "a release from before the fault was planted is no cure to deliver" {
   expect type_in(edit masked, "priya complaint 2, next, ship, otto deliver") == nothing_to_deliver
 }
 
-test "a job for the courier calls the trip off, unless it's refused" {
+test "a job for the courier calls the delivery off, unless it's refused" {
   var session = with_part_posted()
   expect type_in(edit session, "otto deliver, mina tests, otto features vans, status")
     .contains("Otto delivers to Thierry")

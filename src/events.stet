@@ -15,7 +15,7 @@ pub type Work =
   | tested(Part, caught: List<Fault>)
   | cleaned(Part, removed: List<Fault>)
   | investigated(Fault, List<Look>)
-  | visited(List<Baker>)
+  | called_on(List<Baker>)
   | not_needed  // A colleague got there first.
   | idled
 

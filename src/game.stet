@@ -2,12 +2,13 @@
 // parts.
 part game_orders, game_deals, game_shipping, game_week, game_diary, game_claims
 
+import ./bakers { Baker }
 import ./builds { Build }
 import ./complaints { Complaint }
 import ./events { Entry, Event, Work }
 import ./faults { Fault }
 import ./forecast
-import ./jobs { Duty, Job, Lead, Trip }
+import ./jobs { Delivery, Duty, Job, Lead, Purpose }
 import ./market { Letter, Market, News, Release }
 import ./planning
 import ./product { Part, Web }
@@ -29,7 +30,7 @@ pub type Game {
   pub readonly diary: List<Entry>,
   pub readonly ledger: Ledger,
   jobs: Map<Programmer, Job>,
-  trip: Trip? = none,
+  delivery: Delivery? = none,  // This is booked for next week.
 }
   claim @cash >= 0
 
@@ -149,6 +150,6 @@ pub fn Game.new(seed: u32) -> Game {
 
 pub fn Game.complaints(self) -> List<Complaint> { complaints.all(@market, @workshop) }
 
-pub fn Game.plan(self) -> List<Duty> { planning.plan(@jobs, @workshop, @complaints(), @trip) }
+pub fn Game.plan(self) -> List<Duty> { planning.plan(@jobs, @workshop, @complaints(), @delivery) }
 
 pub fn Game.can_pay_wages(self) -> Bool { @cash >= payroll }

@@ -216,7 +216,7 @@ test "a complaint is followed until it's fixed, and closed once its writers have
   // A house call saves waiting for them to install it.
   game.assign([:priya], :complaints(Lead { number: 1 }))
   game.next_week()
-  expect game.news().has(:worked(:priya, :visited(bakers)))
+  expect game.news().has(:worked(:priya, :called_on(bakers)))
   expect bakers.all(baker => game.market.customers[baker].version == 1)
   expect game.complaints()[0].status == :closed
   expect game.assign([:priya], :complaints(Lead { number: 1 })) fails :complaint_closed
@@ -236,7 +236,7 @@ test "two who choose for themselves don't both take a disk to the same customer"
   game.ship()
   [first, second] = game.complaints() else panic("there are two complaints")
   expect first.status is :uninstalled([_]) and second.status == first.status
-  expect game.tasks()[..2] == [:visit(1), :idle]
+  expect game.tasks()[..2] == [:house_call(:complaint(1)), :idle]
 }
 
 test "nobody returns to a vanished complaint unless they're told to" {

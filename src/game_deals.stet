@@ -11,14 +11,14 @@ pub fn Game.deal(edit self) {
 }
 
 // Books next week's house call on the baker who has a promise.
-pub fn Game.send_courier(edit self, team: [Programmer]) {
+pub fn Game.book_delivery(edit self, team: [Programmer]) {
   claim if fails { identical(self, old self) }
 
   promise = @ledger.standing else fail Refusal.nothing_to_deliver
   if promise.wish.readiness(@market, @workshop) != :in_the_post { fail Refusal.nothing_to_deliver }
   [courier] = team else fail Refusal.too_many_couriers
-  if @trip is some(trip) and trip.courier != courier { fail Refusal.too_many_couriers }
-  @trip = Trip { courier, host: promise.from }
+  if @delivery is some(booked) and booked.courier != courier { fail Refusal.too_many_couriers }
+  @delivery = Delivery { courier, host: promise.from }
 }
 
 // A promise that stands when the game ends is broken.

@@ -6,7 +6,7 @@ pub fn Game.assign(edit self, team: [Programmer], job: Job) {
 
   if @objection(job) is some(refusal) { fail refusal }
   for who in team { @jobs[who] = job }
-  if @trip is some(trip) and team.has(trip.courier) { @trip = none }
+  if @delivery is some(booked) and team.has(booked.courier) { @delivery = none }
 }
 
 fn Game.objection(self, job: Job) -> Refusal? {

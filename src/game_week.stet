@@ -18,7 +18,7 @@ pub fn Game.next_week(edit self) {
   claim @market.releases == old @market.releases
 
   // Nor does it make any difference to a customer, unless someone takes them a posted disk.
-  claim if succeeds and (every duty in old @plan() { duty.task is not :visit(_) | :deliver(_) }) {
+  claim if succeeds and (every duty in old @plan() { duty.task is not :house_call(_) }) {
     promises.is_left_as(left_alone(old @market, @week), old @ledger.standing, @week, @market)
   }
 
@@ -63,7 +63,7 @@ pub fn Game.next_week(edit self) {
   }
 
   prove identical(@ledger, old @ledger)
-  prove if every duty in duties { duty.task is not :visit(_) | :deliver(_) } {
+  prove if every duty in duties { duty.task is not :house_call(_) } {
     identical(@market, old @market)
   }
 
@@ -80,7 +80,7 @@ fn Game.work_on(edit self, duty: Duty) {
   claim forecast.is_effect_of(duty, old @workshop, @workshop)
   claim is_recorded(old self, self)
   claim workshop.keeps_history(old @workshop.bugs, @workshop.bugs)
-  claim duty.task is :visit(_) | :deliver(_) or identical(@market, old @market)
+  claim duty.task is :house_call(_) or identical(@market, old @market)
   claim every at in old @diary.size..@diary.size { agrees_with(@market.letters, @diary[at].event) }
 
   work = @carry_out(duty)
@@ -97,8 +97,10 @@ fn Game.carry_out(edit self, duty: Duty) -> Work {
   claim is_recorded(old self, self)
 
   // A house call brings the disk to its hosts, and to nobody else.
-  claim if result is :visited(hosts) { market.are_just_updated(hosts, old @market, @market) }
-  claim if duty.task is :deliver(baker) { market.are_just_updated([baker], old @market, @market) }
+  claim if result is :called_on(hosts) { market.are_just_updated(hosts, old @market, @market) }
+  claim if duty.task is :house_call(:delivery(baker)) {
+    market.are_just_updated([baker], old @market, @market)
+  }
 
   stamp = Stamp { week: @week, who: duty.who }
   match duty.task {
@@ -119,18 +121,21 @@ fn Game.carry_out(edit self, duty: Duty) -> Work {
       evidence = Evidence { fault: complaint.fault, trails: complaint.trails() }
       :investigated(complaint.fault, @workshop.investigate(stamp, evidence, lead.hunch))
     }
-    :visit(number) => {
-      :uninstalled(bakers) =
-        complaints.numbered(@complaints(), number).status else return :not_needed
-      @hear(@market.visit(bakers))
-      :visited(bakers)
-    }
-    :deliver(baker) => {
-      if @market.customers[baker].version == @market.releases.size - 1 { return :not_needed }
-      @hear(@market.visit([baker]))
-      :visited([baker])
+    :house_call(purpose) => {
+      hosts = @hosts_for(purpose)
+      if hosts.is_empty() { return :not_needed }
+      @hear(@market.call_on(hosts))
+      :called_on(hosts)
     }
     :idle => :idled
+  }
+}
+
+// Returns the bakers who still need this house call, since an earlier colleague may have made one.
+fn Game.hosts_for(self, purpose: Purpose) -> List<Baker> {
+  match purpose {
+    :complaint(number) => complaints.numbered(@complaints(), number).waiting()
+    :delivery(baker) => if @market.runs_latest(baker) { [] } else { [baker] }
   }
 }
 
@@ -151,6 +156,6 @@ fn Game.renew_jobs(edit self, duties: [Duty], old_inbox: [Complaint]) {
     @jobs[duty.who] = planning.next_job(@jobs[duty.who], duty.task, inbox)
   }
 
-  trip = @trip.take() else return
-  @jobs[trip.courier] = planning.job_after_trip(@jobs[trip.courier], duties, old_inbox, inbox)
+  courier = @delivery.take()?.courier else return
+  @jobs[courier] = planning.job_after_delivery(@jobs[courier], duties, old_inbox, inbox)
 }

@@ -14,11 +14,14 @@ pub type Task =
   | test(Part)
   | clean(Part)
   | investigate(Lead)
-  | visit(number: Int)
-  | deliver(Baker)
+  | house_call(Purpose)
   | idle
+
+// A house call installs the latest release in person, either for the writers of a complaint or as a
+// delivery to the baker who has a promise.
+pub type Purpose = complaint(number: Int) | delivery(Baker)
 
 pub data Duty { who: Programmer, task: Task }
 
-// A delivery, which takes the place of the courier's job for one week.
-pub data Trip { courier: Programmer, host: Baker }
+// A delivery takes the place of its courier's job for one week.
+pub data Delivery { courier: Programmer, host: Baker }

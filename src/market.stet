@@ -99,6 +99,10 @@ pub fn Market.build_run_by(self, baker: Baker) -> read Build {
   @releases[@customers[baker].version].build
 }
 
+pub fn Market.runs_latest(self, baker: Baker) -> Bool {
+  @customers[baker].version == @releases.size - 1
+}
+
 // Says whether the version that this customer runs has the fault.
 pub fn Market.runs(self, baker: Baker, fault: Fault) -> Bool {
   @build_run_by(baker).faults.has(fault)

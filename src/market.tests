@@ -86,7 +86,7 @@ test "until someone installs it, a disk with every fix is the same as one with n
   }
 }
 
-type Step = post | visit(Baker) | pass
+type Step = post | house_call(Baker) | pass
 
 test "a week without faults calms each subscriber just once, whatever disks are waiting" (
   seed: u32,
@@ -98,7 +98,7 @@ test "a week without faults calms each subscriber just once, whatever disks are 
     for _, edit customer in market.customers { customer.patience = 1 }
     match step {
       :post => market.post(release_with([]))
-      :visit(baker) => _ = market.visit([baker])
+      :house_call(baker) => _ = market.call_on([baker])
       :pass => {
         week += 1
         _ = market.pass_week(week)

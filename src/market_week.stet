@@ -85,8 +85,8 @@ pub fn Market.pass_week(edit self, week: Int) -> List<News> {
   news
 }
 
-// A programmer installs the latest release for each of these subscribers.
-pub fn Market.visit(edit self, bakers: [Baker]) -> List<News> {
+// Makes a house call, which installs the latest release for each of these subscribers.
+pub fn Market.call_on(edit self, bakers: [Baker]) -> List<News> {
   claim are_just_updated(bakers, old self, self)
   claim explains_versions(result, old self, self) and are_thanks_earned(result, old self, self)
 
@@ -107,9 +107,9 @@ fn Market.install_latest(edit self, baker: Baker, edit news: List<News>) {
     every other: Baker { is_subscriber(self, other) == is_subscriber(old self, other) }
   }
 
+  if @runs_latest(baker) { return }
   latest = @releases.size - 1
   previous = @customers[baker].version
-  if previous == latest { return }
   @customers[baker].version = latest
   news.push(:installed(baker))
 

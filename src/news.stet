@@ -68,7 +68,7 @@ fn account(game: Game, work: Work, variety: Int) -> Text {
       number = complaints.number_of(game.market, fault)
       "took up complaint {number}. {looks.map(look => finding(look, fault)).join(" ")}"
     }
-    :visited(hosts) => "called on {bakers.titles(hosts)} with a disk, and came home floury."
+    :called_on(hosts) => "called on {bakers.titles(hosts)} with a disk, and came home floury."
     :not_needed => "found the job already done, and took some of the credit."
     :idled => "had nothing to do, and {pastimes[variety % pastimes.size]}."
   }

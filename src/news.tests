@@ -160,7 +160,7 @@ test "each programmer with nothing to do has a pastime of their own" {
 }
 
 test "the report of a house call names everyone who was visited" {
-  expect account(Game.new(1), :visited([:pym, :gus]), 0)
+  expect account(Game.new(1), :called_on([:pym, :gus]), 0)
     == "called on Mrs. Pym and Gus with a disk, and came home floury."
 }
 

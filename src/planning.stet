@@ -2,7 +2,7 @@
 // player can see, and never by a hidden fault.
 import ./complaints { Complaint, Status, numbered }
 import ./forecast
-import ./jobs { Duty, Job, Lead, Task, Trip }
+import ./jobs { Delivery, Duty, Job, Lead, Task }
 import ./product { Part }
 import ./team { Programmer }
 import ./workshop { Workshop }
@@ -13,18 +13,19 @@ pub fn plan(
   jobs: Map<Programmer, Job>,
   workshop: Workshop,
   inbox: [Complaint],
-  trip: Trip? = none,
+  delivery: Delivery? = none,
 ) -> List<Duty> {
   // Nobody is sent to build a part that's blocked on Friday, or that they'd find finished.
   claim every at, duty in result {
     if duty.task is :build(part) { forecast.is_in_store(workshop, result[..at], part) }
   }
 
-  var taken =
-    jobs.filter_map((who, job) => errand(who, trip) else named_task(job, workshop, inbox, []))
+  var taken = jobs.filter_map(
+    (who, job) => delivery_task(who, delivery) else named_task(job, workshop, inbox, [])
+  )
   var duties = List<Duty>()
   for who, job in jobs {
-    given = errand(who, trip) else named_task(job, workshop, inbox, duties)
+    given = delivery_task(who, delivery) else named_task(job, workshop, inbox, duties)
     task = given else chosen_task(job, workshop, inbox, duties, taken)
     taken.push(task)
     duties.push(Duty { who, task })
@@ -42,14 +43,19 @@ pub fn next_job(job: Job, task: Task, inbox: [Complaint]) -> Job {
     :clean(_) => :cleanup(none)
     :investigate(lead) if numbered(inbox, lead.number).status == :open =>
       :complaints(Lead { number: lead.number })
-    :investigate(_) | :visit(_) => :complaints(none)
-    :deliver(_) | :idle => job
+    :investigate(_) | :house_call(:complaint(_)) => :complaints(none)
+    :house_call(:delivery(_)) | :idle => job
   }
 }
 
 // Returns the job that a courier comes back to, given the week's duties and the inbox before and
 // after them. A builder's needs no change, since the plan passes over a finished part.
-pub fn job_after_trip(job: Job, duties: [Duty], before: [Complaint], after: [Complaint]) -> Job {
+pub fn job_after_delivery(
+  job: Job,
+  duties: [Duty],
+  before: [Complaint],
+  after: [Complaint],
+) -> Job {
   match job {
     :cleanup(some(part)) if duties.any(duty => duty.task == :clean(part)) => :cleanup(none)
     :complaints(some(lead))
@@ -64,8 +70,9 @@ fn has_moved_on(before: Status, after: Status) -> Bool {
   if before is :uninstalled(_) { after is not :uninstalled(_) } else { after != before }
 }
 
-fn errand(who: Programmer, trip: Trip?) -> Task? {
-  if trip is some(booked) and booked.courier == who { :deliver(booked.host) } else { none }
+fn delivery_task(who: Programmer, delivery: Delivery?) -> Task? {
+  booked = try delivery
+  if booked.courier == who { :house_call(:delivery(booked.host)) } else { none }
 }
 
 fn named_task(job: Job, workshop: Workshop, inbox: [Complaint], earlier: [Duty]) -> Task? {
@@ -74,7 +81,7 @@ fn named_task(job: Job, workshop: Workshop, inbox: [Complaint], earlier: [Duty])
     :tests(some(part)) => :test(part)
     :cleanup(some(part)) => :clean(part)
     :complaints(some(lead)) if numbered(inbox, lead.number).status is :uninstalled(_) =>
-      :visit(lead.number)
+      :house_call(:complaint(lead.number))
     :complaints(some(lead)) => :investigate(lead)
     :features(_) | :tests(none) | :cleanup(none) | :complaints(none) => none
   }
@@ -91,7 +98,7 @@ fn chosen_task(
     :features(_) => least_crowded_build(workshop, earlier, taken)
     :tests(_) => least_tested(workshop, taken)
     :cleanup(_) => most_cluttered(workshop, taken)
-    :complaints(_) => loudest_complaint(inbox, taken) else house_call(inbox, taken)
+    :complaints(_) => loudest_complaint(inbox, taken) else needed_house_call(inbox, taken)
   }
 
   choice else :idle
@@ -121,13 +128,14 @@ fn loudest_complaint(inbox: [Complaint], taken: [Task]) -> Task? {
 }
 
 // One disk has every posted fix, so a customer needs one call, whatever they're waiting for.
-fn house_call(inbox: [Complaint], taken: [Task]) -> Task? {
+fn needed_house_call(inbox: [Complaint], taken: [Task]) -> Task? {
   hosts = inbox
-    .filter(complaint => taken.has(:visit(complaint.number)))
+    .filter(complaint => taken.has(:house_call(:complaint(complaint.number))))
     .flat_map(complaint => complaint.waiting())
   needed = try inbox.first_where(complaint => {
-    complaint.waiting().any(baker => not hosts.has(baker) and not taken.has(:deliver(baker)))
+    complaint.waiting()
+      .any(baker => not hosts.has(baker) and not taken.has(:house_call(:delivery(baker))))
   })
 
-  :visit(needed.number)
+  :house_call(:complaint(needed.number))
 }

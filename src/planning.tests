@@ -11,7 +11,7 @@ type Backlog = List<Waiting> where it.size > 0
 test "a house call that's chosen is needed, and nobody idles while a customer is left waiting" (
   backlog: Backlog,
   orders: [u8?; 3],
-  delivery: (Programmer, Customer)?,
+  booking: (Programmer, Customer)?,
 ) {
   hosts = backlog.map(waiting => Set.of(waiting.map(at => Baker.all[at])).keys())
   inbox = List.filled_by(hosts.size, at => {
@@ -22,17 +22,17 @@ test "a house call that's chosen is needed, and nobody idles while a customer is
     (who, Job.complaints(orders[Int(who)].map(order => Lead { number: order % inbox.size + 1 })))
   })
 
-  trip = delivery.map(((courier, at)) => Trip { courier, host: Baker.all[at] })
-  var duties = plan(jobs, Workshop.new(Web.new(1), 1), inbox, trip), served = Set<Baker>()
-  if trip is some(booked) {
-    expect duties.remove(Int(booked.courier)).task == :deliver(booked.host)
+  delivery = booking.map(((courier, at)) => Delivery { courier, host: Baker.all[at] })
+  var duties = plan(jobs, Workshop.new(Web.new(1), 1), inbox, delivery), served = Set<Baker>()
+  if delivery is some(booked) {
+    expect duties.remove(Int(booked.courier)).task == :house_call(:delivery(booked.host))
     served.add(booked.host)
   }
 
   told = duties.filter(duty => orders[Int(duty.who)] is not none)
   choosers = duties.filter(duty => orders[Int(duty.who)] is none)
   for at, duty in told + choosers {
-    if duty.task is :visit(number) {
+    if duty.task is :house_call(:complaint(number)) {
       if at >= told.size { expect hosts[number - 1].any(baker => not served.has(baker)) }
       served.extend(hosts[number - 1])
     } else {
@@ -54,7 +54,7 @@ test "a courier keeps a complaint just if the week has left it at the same stage
   )
   before = Complaint { number: 1, fault: :epoch, letters: [], status: was }
   job = Job.complaints(Lead { number: 1, hunch: :clock })
-  expect job_after_trip(job, [], [before], [Complaint { ..before, status: now }])
+  expect job_after_delivery(job, [], [before], [Complaint { ..before, status: now }])
     == if is_kept { job } else { :complaints(none) }
 }
 

@@ -60,7 +60,7 @@ fn Model.follow(edit self, line: Str, game: Game, reply: Str) {
   match words {
     ["next"] => {
       @check_settling(reply)
-      @check_trip(reply)
+      @check_delivery(reply)
       @ask(game)
     }
     ["deal"] => {
@@ -86,7 +86,7 @@ fn Model.follow(edit self, line: Str, game: Game, reply: Str) {
   }
 }
 
-fn Model.check_trip(edit self, report: Str) {
+fn Model.check_delivery(edit self, report: Str) {
   courier = @courier.take() else return
   host = @latest().from
   expect @notes.runs[host] == @notes.disks.size

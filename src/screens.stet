@@ -92,8 +92,8 @@ fn intention(task: Task) -> Text {
     :investigate(lead) => {
       "chases complaint {lead.number}{if lead.hunch is some(part) { " in {part.name}" } else { "" }}"
     }
-    :visit(number) => "makes a house call for complaint {number}"
-    :deliver(baker) => "delivers to {baker.title}"
+    :house_call(:complaint(number)) => "makes a house call for complaint {number}"
+    :house_call(:delivery(baker)) => "delivers to {baker.title}"
     :idle => "has NOTHING TO DO"
   }
 }

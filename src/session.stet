@@ -50,7 +50,7 @@ fn Session.obey(edit self, command: Command) -> Text {
       screens.plan(@game)
     }
     :deliver(team) => {
-      @game.send_courier(team)
+      @game.book_delivery(team)
       screens.plan(@game)
     }
     :plain(:next) => {
