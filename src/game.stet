@@ -12,7 +12,7 @@ import ./jobs { Delivery, Duty, Job, Lead, Purpose }
 import ./market { Letter, Market, News, Release }
 import ./planning
 import ./product { Part, Web }
-import ./promises { Ledger, Request }
+import ./promise_rules { Ledger, Request }
 import ./team { Programmer }
 import ./workshop { Evidence, Stamp, Workshop }
 
@@ -87,12 +87,16 @@ pub type Game {
 
   // A new game's ledger is in order, and it stays so from Friday to Friday.
   claim every pub method {
-    if promises.is_in_order(old @ledger, old @week) { promises.is_in_order(@ledger, @week) }
+    if promise_rules.is_in_order(old @ledger, old @week) {
+      promise_rules.is_in_order(@ledger, @week)
+    }
   }
 
   // Each promise ends just once.
   claim every pub method {
-    if promises.is_in_order(old @ledger, old @week) { promises.keeps_account(old @ledger, @ledger) }
+    if promise_rules.is_in_order(old @ledger, old @week) {
+      promise_rules.keeps_account(old @ledger, @ledger)
+    }
   }
 
   // Any part that a baker asks for can be finished by the Friday before it's due.
@@ -106,11 +110,11 @@ pub type Game {
 
   // A promise is kept only if its baker runs what they asked for by the due Friday.
   claim every pub method {
-    if promises.is_in_order(old @ledger, old @week)
-        and promises.was_just_kept(old @ledger, @ledger) {
+    if promise_rules.is_in_order(old @ledger, old @week)
+        and promise_rules.was_just_kept(old @ledger, @ledger) {
       old @ledger.standing is some(promise)
         and @week <= promise.due
-        and promises.is_satisfied(@market, promise)
+        and promise_rules.is_satisfied(@market, promise)
     }
   }
 
@@ -133,7 +137,7 @@ pub type Refusal =
 
 pub fn Game.new(seed: u32) -> Game {
   claim result.week == 0 and result.cash == 26 * payroll
-  claim promises.is_in_order(result.ledger, 0)
+  claim promise_rules.is_in_order(result.ledger, 0)
 
   web = Web.new(seed)
   Game {

@@ -21,15 +21,15 @@ spec fn left_alone(before: Market, week: Int) -> Market {
 // satisfied by the due week is gone.
 spec fn is_settled_fairly(before: Game, after: Game) -> Bool {
   promise = before.ledger.standing else return after.ledger.standing is none
-  is_kept = promises.is_satisfied(after.market, promise)
+  is_kept = promise_rules.is_satisfied(after.market, promise)
   is_gone = not after.market.has_subscriber(promise.from)
-  promises.was_just_kept(before.ledger, after.ledger) == is_kept
+  promise_rules.was_just_kept(before.ledger, after.ledger) == is_kept
     and (after.ledger.standing is none) == (is_kept or is_gone)
     and (after.week < promise.due or is_kept or is_gone)
 }
 
 spec fn reward_between(before: Game, after: Game) -> Int {
-  if promises.was_just_kept(before.ledger, after.ledger) { 1500 } else { 0 }
+  if promise_rules.was_just_kept(before.ledger, after.ledger) { 1500 } else { 0 }
 }
 
 // What was added to the diary accounts for what became of the customers.

@@ -25,7 +25,7 @@ pub fn Game.book_delivery(edit self, team: [Programmer]) {
 pub fn Game.wind_up(edit self) {
   claim if old @ledger.standing is some(promise) {
     @ledger.standing is none
-      and not promises.was_just_kept(old @ledger, @ledger)
+      and not promise_rules.was_just_kept(old @ledger, @ledger)
       and not @market.has_subscriber(promise.from)
   } else {
     identical(self, old self)

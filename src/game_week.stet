@@ -19,7 +19,7 @@ pub fn Game.next_week(edit self) {
 
   // Nor does it make any difference to a customer, unless someone takes them a posted disk.
   claim if succeeds and (every duty in old @plan() { duty.task is not :house_call(_) }) {
-    promises.is_left_as(left_alone(old @market, @week), old @ledger.standing, @week, @market)
+    promise_rules.is_left_as(left_alone(old @market, @week), old @ledger.standing, @week, @market)
   }
 
   // Customers take their turns in the market's week, and at no other time.
@@ -142,7 +142,12 @@ fn Game.hosts_for(self, purpose: Purpose) -> List<Baker> {
 // The customers use the product for a week, a promise may be settled, and those who are left pay.
 fn Game.trade(edit self) {
   claim is_recorded(old self, self)
-  claim promises.is_left_as(left_alone(old @market, @week), old @ledger.standing, @week, @market)
+  claim promise_rules.is_left_as(
+    left_alone(old @market, @week),
+    old @ledger.standing,
+    @week,
+    @market,
+  )
   claim every at in old @diary.size..@diary.size { @diary[at].event is :heard(_) }
 
   @hear(@market.pass_week(@week))

@@ -3,7 +3,7 @@ import ./bakers { Baker }
 import ./complaints
 import ./faults { Fault }
 import ./market { Letter, Market, Mood }
-import ./promises
+import ./promise_rules
 import ./prose { dollars, paragraph }
 import ./release_notes { version_name }
 
@@ -139,7 +139,7 @@ pub fn thanks(market: Market, baker: Baker, fault: Fault) -> Text {
 }
 
 pub fn payment(baker: Baker) -> Text {
-  sheet("A note from {baker.title}, with {dollars(promises.reward)}", delight(baker))
+  sheet("A note from {baker.title}, with {dollars(promise_rules.reward)}", delight(baker))
 }
 
 pub fn farewell(baker: Baker) -> Text {

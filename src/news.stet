@@ -1,7 +1,7 @@
 // The report that's printed after each week.
 import ./bakers { Baker }
 import ./complaints
-import ./deadlines
+import ./promise_wording
 import ./events { Work }
 import ./faults { Fault }
 import ./game { Game }
@@ -33,7 +33,7 @@ pub fn report(game: Game) -> Text {
     if letter.week == game.week { page.add(mail.complaint(game.market, at)) }
   }
 
-  page + deadlines.report(game)
+  page + promise_wording.report(game)
 }
 
 fn gossip(game: Game, heard: [News]) -> Text {

@@ -1,11 +1,11 @@
 // The pages that the player can call up at any time.
 import unicode
-import ./deadlines
+import ./promise_wording
 import ./game { Game, payroll, postage }
 import ./jobs { Task }
 import ./market { Market }
 import ./product { Part }
-import ./promises
+import ./promise_rules
 import ./prose { bullet, dollars, heading, paragraph }
 import ./release_notes { version_name }
 import ./team { Programmer }
@@ -47,8 +47,8 @@ pub fn help() -> Text {
       map, inbox, letters, customers, releases, status
       help, quit
 
-    Every third week, if you have {dollars(promises.least_cash)}, a baker may ask for a part or a fix
-    within three weeks. Ignoring them is free. Keep a promise, and you get {dollars(promises.reward)}
+    Every third week, if you have {dollars(promise_rules.least_cash)}, a baker may ask for a part or a fix
+    within three weeks. Ignoring them is free. Keep a promise, and you get {dollars(promise_rules.reward)}
     and 3 points. Miss it, or end the game first, and that baker cancels. They
     have to be RUNNING it in time, and logging that hides a bug isn't a fix.
     A disk posted on the due Friday is too late, so ship at least a week before.
@@ -66,7 +66,7 @@ pub fn status(game: Game) -> Text {
   var page = "\n{dollars(game.cash)} ({weeks_left} of wages) | {finished} of {Part.all.size} parts"
   unsolved = game.complaints().count(complaint => complaint.is_unsolved())
   page.add(" | {customers} | {unsolved} unsolved\n")
-  page + deadlines.reminder(game) + plan(game)
+  page + promise_wording.reminder(game) + plan(game)
 }
 
 pub fn plan(game: Game) -> Text {

@@ -1,7 +1,7 @@
 // The conversation with the player: a line comes in, and whole lines go out.
 import ./biography
 import ./commands { Command }
-import ./deadlines
+import ./promise_wording
 import ./game { Game }
 import ./inbox
 import ./mail
@@ -97,5 +97,5 @@ fn Session.end(edit self) {
 }
 
 fn Session.review(self, sent: ReviewCopy) -> Text {
-  biography.page(@game, sent) + deadlines.page(@game) + verdict.page(@game, sent)
+  biography.page(@game, sent) + promise_wording.page(@game) + verdict.page(@game, sent)
 }

@@ -3,7 +3,7 @@ import ./complaints
 import ./game { Game }
 import ./mail
 import ./market { Market }
-import ./promises { Readiness, Request, Wish }
+import ./promise_rules { Readiness, Request, Wish }
 import ./prose { bullet, heading, paragraph }
 
 // Returns the status's line about a request or a promise, if there is one.
