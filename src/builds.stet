@@ -35,10 +35,13 @@ pub fn is_masked(symptom: Symptom, logged: [Part]) -> Bool {
   symptom.fault.kind == :timing and symptom.trail.any(part => logged.has(part))
 }
 
-// Says whether logging hides this fault everywhere, and not just along some trails.
-pub fn Build.hides(self, fault: Fault) -> Bool {
-  is_masked(Symptom { fault, trail: [fault.part] }, @logged)
+// Says whether the logging hides this fault everywhere, and not just along some trails. Every trail
+// starts in the fault's own part, so that's the one to ask about.
+pub fn is_hidden_by(logged: [Part], fault: Fault) -> Bool {
+  is_masked(Symptom { fault, trail: [fault.part] }, logged)
 }
+
+pub fn Build.hides(self, fault: Fault) -> Bool { is_hidden_by(@logged, fault) }
 
 // Sets off a fault, and returns what the user sees, if anything.
 pub fn Build.provoke(self, web: Web, fault: Fault, edit rng: Rng) -> Symptom? {

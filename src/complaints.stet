@@ -5,7 +5,7 @@ import ./builds { Trail }
 import ./faults { Fault }
 import ./market { KnownIssue, Letter, Market }
 import ./product { Part }
-import ./workshop { Workshop }
+import ./workshop { Workshop, is_unfixed }
 
 pub type Status =
   | open
@@ -21,7 +21,7 @@ pub fn all(market: Market, workshop: Workshop) -> List<Complaint> {
   claim result.map(complaint => complaint.fault) == reported_faults(market)
   claim every complaint in result { complaint.letters == letters_about(market, complaint.fault) }
   claim every complaint in result {
-    complaint.is_unsolved() == is_unfixed(workshop, complaint.fault)
+    complaint.is_unsolved() == is_unfixed(workshop.bugs, complaint.fault)
   }
 
   reported = reported_faults(market)
@@ -77,12 +77,8 @@ pub fn numbered(inbox: [Complaint], number: Int) -> read Complaint {
   find(inbox, number) else panic("a job is refused unless its complaint exists")
 }
 
-spec fn is_unfixed(workshop: Workshop, fault: Fault) -> Bool {
-  any bug in workshop.bugs { bug.fault == fault and bug.fix is none }
-}
-
 fn status(market: Market, workshop: Workshop, fault: Fault) -> Status {
-  claim (result is :open | :vanished) == is_unfixed(workshop, fault)
+  claim (result is :open | :vanished) == is_unfixed(workshop.bugs, fault)
 
   bug = workshop.bug(fault)
   fix = bug.fix else return if bug.inquiry.has_vanished { :vanished } else { :open }

@@ -2,7 +2,7 @@
 import ./jobs { Duty, Task }
 import ./product { Part }
 import ./team { Programmer }
-import ./workshop { Workshop, tangled_mess }
+import ./workshop { Workshop }
 
 // Says whether the part can be built as of this Friday, and the earlier duties won't finish it.
 pub fn is_left_to_build(friday: Workshop, earlier: [Duty], part: Part) -> Bool {
@@ -128,19 +128,19 @@ proof fn tangles_change(duty: Duty, before: Workshop, after: Workshop, part: Par
   if duty.task is :clean(cleaned) {
     filter_same(
       before.web.needs(part),
-      used => after.condition(used).mess >= tangled_mess,
-      used => before.condition(used).mess >= tangled_mess and used != cleaned,
+      used => after.is_tangled(used),
+      used => before.is_tangled(used) and used != cleaned,
     )
     filter_twice(
       before.web.needs(part),
-      used => before.condition(used).mess >= tangled_mess,
+      used => before.is_tangled(used),
       tangle => tangle != cleaned,
     )
   } else {
     filter_same(
       before.web.needs(part),
-      used => after.condition(used).mess >= tangled_mess,
-      used => before.condition(used).mess >= tangled_mess,
+      used => after.is_tangled(used),
+      used => before.is_tangled(used),
     )
   }
 }

@@ -13,7 +13,11 @@ pub const prototype: List<Part> = [:storage, :clock, :network, :recipes]
 const prototype_mess = 4
 
 // A part with this much mess slows down the building of those that rely on it.
-pub const tangled_mess = 6
+const tangled_mess = 6
+
+// A search can get lost in a part with this much.
+const messy_mess = 3
+
 const slip_chance_per_mess = 2
 const logging_clutter = 3
 
@@ -39,7 +43,7 @@ pub fn Condition.test_layers(self) -> Int { min(@weeks_tested, max_test_layers) 
 pub type Tidiness = tidy | messy | tangled
 
 pub fn Condition.tidiness(self) -> Tidiness {
-  if @mess >= tangled_mess { :tangled } else if @mess >= tangled_mess / 2 { :messy } else { :tidy }
+  if @mess >= tangled_mess { :tangled } else if @mess >= messy_mess { :messy } else { :tidy }
 }
 
 // Who did something to the code, and when.
@@ -124,9 +128,11 @@ pub fn Workshop.can_build(self, part: Part) -> Bool {
   not @is_finished(part) and @blockers(part).is_empty()
 }
 
+pub fn Workshop.is_tangled(self, part: Part) -> Bool { @condition(part).tidiness() == :tangled }
+
 // Returns the parts whose mess slows down work on this one.
 pub fn Workshop.tangles_under(self, part: Part) -> List<Part> {
-  @web.needs(part).filter(used => @condition(used).mess >= tangled_mess)
+  @web.needs(part).filter(used => @is_tangled(used))
 }
 
 // Returns how much a cleanup would take out of the part.
@@ -178,7 +184,7 @@ pub fn Workshop.build(edit self, stamp: Stamp, part: Part) {
 pub fn Workshop.write_tests(edit self, stamp: Stamp, part: Part) -> List<Fault> {
   var caught = List<Fault>()
   for fault in @faults_in(part) {
-    if builds.is_masked(Symptom { fault, trail: [part] }, @logged) { continue }
+    if builds.is_hidden_by(@logged, fault) { continue }
     chance = if @bug(fault).inquiry.has_vanished { stress_chance } else { fault.kind.test_chance }
     if dice.happens(edit @rng, chance + stamp.who.test_bonus) { caught.push(fault) }
   }
@@ -207,13 +213,13 @@ fn Workshop.faults_in(self, part: Part) -> List<Fault> {
 }
 
 fn Workshop.fix_all(edit self, faults: [Fault], fix: Fix) {
-  proved require fix.method != :complaint, every fault in faults { is_alive(@bugs, fault) }
+  proved require fix.method != :complaint, every fault in faults { is_unfixed(@bugs, fault) }
   claim keeps_history(old @bugs, @bugs)
 
   for fault in faults { @fix(fault, fix) }
 }
 
-spec fn is_alive(bugs: [Bug], fault: Fault) -> Bool {
+pub spec fn is_unfixed(bugs: [Bug], fault: Fault) -> Bool {
   any bug in bugs { bug.fault == fault and bug.fix is none }
 }
 
