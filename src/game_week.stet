@@ -56,7 +56,7 @@ pub fn Game.next_week(edit self) {
     }
 
     spec before = self
-    proof forecast.can_start(old @workshop, duties[..at], @workshop)
+    proof forecast.work_left_can_be_built(old @workshop, duties[..at], @workshop)
     @work_on(duty)
     proof forecast.stays_on_course(old @workshop, duties, at, before.workshop, @workshop)
     proof records_add_up(old self, before, self)

@@ -17,7 +17,7 @@ pub fn plan(
 ) -> List<Duty> {
   // Nobody is sent to build a part that's blocked on Friday, or that they'd find finished.
   claim every at, duty in result {
-    if duty.task is :build(part) { forecast.is_in_store(workshop, result[..at], part) }
+    if duty.task is :build(part) { forecast.has_work_left(workshop, result[..at], part) }
   }
 
   var taken = jobs.filter_map(
