@@ -33,90 +33,33 @@ pub type Game {
   delivery: Delivery? = none,  // This is booked for next week.
 }
   claim @cash >= 0
+  claim @market.web == @workshop.web  // Symptoms spread through the same web that the map shows.
 
-  // Symptoms spread through the same web that the map shows.
-  claim @market.web == @workshop.web
-
-  // Every fault on a disk is one that was planted, and so has a life story.
-  claim every release in @market.releases, fault in release.build.faults {
-    any bug in @workshop.bugs { bug.fault == fault }
-  }
-
-  // A part that has been shipped stays finished, so an unfixed fault in it is on every later disk.
-  claim every release in @market.releases, part in release.build.parts {
-    @workshop.is_finished(part)
-  }
-
-  // Every known issue is a fault that's really on that disk.
-  claim every release in @market.releases, issue in release.known_issues {
-    release.build.faults.has(issue.fault)
-  }
-
-  // A customer's version changes only by installing the latest posted release, which goes in the
-  // diary. Thanks in the diary are for a fault that its writer no longer runs.
-  claim every pub method { is_recorded(old self, self) }
-
-  // Each new complaint is from this week, and from the version that its writer runs.
-  claim every pub method {
-    market.are_current(@market, old @market.letters.size)
-      and (every at in old @market.letters.size..@market.letters.size {
-        @market.letters[at].week == @week
-      })
-  }
+  // What's on the disks. game_claims.stet spells out these rules, and those below.
+  claim are_shipped_faults_planted(@market.releases, @workshop)
+  claim are_shipped_parts_finished(@market.releases, @workshop)
+  claim are_known_issues_real(@market.releases)
 
   // No move forgets a bug or undoes a fix, even by replacing the whole workshop.
   claim every pub method { workshop.keeps_history(old @workshop.bugs, @workshop.bugs) }
 
-  // The code changes only in a week whose wages were in the bank, and no move gains cash.
-  claim every pub method {
-    if @week == old @week {
-      identical(@workshop, old @workshop) and @cash <= old @cash
-    } else {
-      @week == old @week + 1 and old @cash >= payroll and @cash < old @cash
-    }
-  }
-
-  // Only working a week can leave too little to pay for the next.
-  claim every pub method {
-    if @week == old @week and old @cash >= payroll { @cash >= payroll }
-  }
+  // What the customers run, and what they write.
+  claim every pub method { is_recorded(old self, self) }
+  claim every pub method { are_new_letters_current(old self, self) }
 
   // The customers get their week just when the studio does, house calls or not, and no extra turn.
   claim every pub method { Market.pass_week.calls.size == @week - old @week }
   claim every pub method { @week != old @week or market.is_nobody_given_a_turn() }
 
-  // A new game's ledger is in order, and it stays so from Friday to Friday.
-  claim every pub method {
-    if promise_rules.is_in_order(old @ledger, old @week) {
-      promise_rules.is_in_order(@ledger, @week)
-    }
-  }
+  // Cash.
+  claim every pub method { is_work_paid_for(old self, self) }
+  claim every pub method { keeps_next_wages(old self, self) }
 
-  // Each promise ends just once.
-  claim every pub method {
-    if promise_rules.is_in_order(old @ledger, old @week) {
-      promise_rules.keeps_account(old @ledger, @ledger)
-    }
-  }
-
-  // Any part that a baker asks for can be finished by the Friday before it's due.
-  claim every pub method {
-    if @ledger.waiting is some(request)
-        and request != old @ledger.waiting
-        and request.wish is :part(part) {
-      forecast.is_within_reach(@workshop, part, request.due - 1 - @week)
-    }
-  }
-
-  // A promise is kept only if its baker runs what they asked for by the due Friday.
-  claim every pub method {
-    if promise_rules.is_in_order(old @ledger, old @week)
-        and promise_rules.was_just_kept(old @ledger, @ledger) {
-      old @ledger.standing is some(promise)
-        and @week <= promise.due
-        and promise_rules.is_satisfied(@market, promise)
-    }
-  }
+  // Requests and promises.
+  claim every pub method { keeps_ledger_in_order(old self, self) }
+  claim every pub method { ends_promises_once(old self, self) }
+  claim every pub method { is_new_request_within_reach(old self, self) }
+  claim every pub method { is_kept_only_if_met(old self, self) }
 
 // A move that's refused changes nothing.
 pub type Refusal =
