@@ -76,6 +76,13 @@ spec fn left_alone(before: Market, week: Int) -> Market {
 
 // The programmers' work
 
+// A timing fault vanishes whenever someone looks along the trail of any letter about it.
+spec fn are_searches_truthful(before: Game, after: Game) -> Bool {
+  every at in before.diary.size..after.diary.size {
+    agrees_with(before.market.letters, after.diary[at].event)
+  }
+}
+
 // Each look in an investigation agrees with all the letters about that fault, and not just with the
 // first. A timing fault vanishes on any of their trails, and a fault is found only in its own part.
 spec fn agrees_with(letters: [Letter], event: Event) -> Bool {
@@ -91,11 +98,22 @@ spec fn agrees_with(letters: [Letter], event: Event) -> Bool {
   }
 }
 
+// Whoever the plan shows building a part does build it.
+spec fn follows_plan(duties: [Duty], before: Game, after: Game) -> Bool {
+  every duty in duties {
+    any at in before.diary.size..after.diary.size { honors(duty, after.diary[at].event) }
+  }
+}
+
 // The event is this programmer's week, and if they were to build a part, then they did.
 spec fn honors(duty: Duty, event: Event) -> Bool {
   :worked(who, work) = event else return false
   :build(planned) = duty.task else return who == duty.who
   who == duty.who and work is :built(part, _, _) | :finished(part) and part == planned
+}
+
+spec fn has_house_call(duties: [Duty]) -> Bool {
+  any duty in duties { duty.task is :house_call(_) }
 }
 
 // Cash

@@ -18,7 +18,7 @@ pub fn Game.next_week(edit self) {
   claim @market.releases == old @market.releases
 
   // Nor does it make any difference to a customer, unless someone takes them a posted disk.
-  claim if succeeds and (every duty in old @plan() { duty.task is not :house_call(_) }) {
+  claim if succeeds and not has_house_call(old @plan()) {
     promise_rules.is_left_as(left_alone(old @market, @week), old @ledger.standing, @week, @market)
   }
 
@@ -26,17 +26,8 @@ pub fn Game.next_week(edit self) {
   claim before Market.pass_week(_, _) { market.is_nobody_given_a_turn() }
   claim after Market.pass_week(_, _) returned _ { market.is_nobody_given_a_turn() }
 
-  // Whoever the plan shows building a part does build it.
-  claim if succeeds {
-    every duty in old @plan() {
-      any at in old @diary.size..@diary.size { honors(duty, @diary[at].event) }
-    }
-  }
-
-  // A timing fault vanishes whenever someone looks along the trail of any letter about it.
-  claim every at in old @diary.size..@diary.size {
-    agrees_with(old @market.letters, @diary[at].event)
-  }
+  claim if succeeds { follows_plan(old @plan(), old self, self) }
+  claim are_searches_truthful(old self, self)
 
   if not @can_pay_wages() { fail Refusal.no_cash_for_payroll }
   duties = @plan()
@@ -44,16 +35,34 @@ pub fn Game.next_week(edit self) {
   @cash -= payroll
   @week += 1
 
+  @work_through(duties)
+  spec worked = self
+  @trade()
+  proof records_add_up(old self, worked, self)
+  @ledger.take_request(@week, @cash, @market, @workshop)
+
+  // This comes after the customers' week, since their installs can close a courier's complaint.
+  @renew_jobs(duties, old_inbox)
+}
+
+// The programmers do their duties, one after another.
+fn Game.work_through(edit self, duties: [Duty]) {
+  proved require every at, duty in duties {
+    if duty.task is :build(part) { forecast.has_work_left(@workshop, duties[..at], part) }
+  }
+
+  claim follows_plan(duties, old self, self) and are_searches_truthful(old self, self)
+  claim is_recorded(old self, self)
+  claim workshop.keeps_history(old @workshop.bugs, @workshop.bugs)
+  claim has_house_call(duties) or identical(@market, old @market)
+
   for at, duty in duties {
-    // Each house call adds its own installs to the diary, so the week's record is built up in
-    // parts.
+    // Each house call adds its own installs to the diary, so the record is built up in parts.
     invariant is_recorded(old self, self)
 
     // The week goes as the plan foresaw, so each builder finds their part unfinished.
     invariant forecast.is_on_course(old @workshop, duties[..at], @workshop)
-    invariant every done in duties[..at] {
-      any entry in old @diary.size..@diary.size { honors(done, @diary[entry].event) }
-    }
+    invariant follows_plan(duties[..at], old self, self)
 
     spec before = self
     proof forecast.work_left_can_be_built(old @workshop, duties[..at], @workshop)
@@ -61,17 +70,6 @@ pub fn Game.next_week(edit self) {
     proof forecast.stays_on_course(old @workshop, duties, at, before.workshop, @workshop)
     proof records_add_up(old self, before, self)
   }
-
-  prove identical(@ledger, old @ledger)
-  prove if every duty in duties { duty.task is not :house_call(_) } {
-    identical(@market, old @market)
-  }
-
-  @trade()
-  @ledger.take_request(@week, @cash, @market, @workshop)
-
-  // This comes after the customers' week, since their installs can close a courier's complaint.
-  @renew_jobs(duties, old_inbox)
 }
 
 fn Game.work_on(edit self, duty: Duty) {
@@ -81,7 +79,7 @@ fn Game.work_on(edit self, duty: Duty) {
   claim is_recorded(old self, self)
   claim workshop.keeps_history(old @workshop.bugs, @workshop.bugs)
   claim duty.task is :house_call(_) or identical(@market, old @market)
-  claim every at in old @diary.size..@diary.size { agrees_with(@market.letters, @diary[at].event) }
+  claim are_searches_truthful(old self, self)
 
   work = @carry_out(duty)
   spec worked = self
