@@ -132,6 +132,8 @@ pub spec fn keeps_next_wages(before: Game, after: Game) -> Bool {
   if after.week == before.week and before.cash >= payroll { after.cash >= payroll }
 }
 
+// This spells out the amount, so that a slip in `promise_rules.reward` breaks the proof and doesn't
+// change the rule too.
 spec fn reward_between(before: Game, after: Game) -> Int {
   if promise_rules.was_just_kept(before.ledger, after.ledger) { 1500 } else { 0 }
 }

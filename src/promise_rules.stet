@@ -38,7 +38,8 @@ pub type Ledger {
 }
 
 // On this Friday, no promise is overdue, and no request could take the place of one. Each promise
-// has a due week of its own, so none is in the ledger twice.
+// has a due week of its own, so none is in the ledger twice. This spells out the three weeks, so
+// that a slip in `weeks_allowed` breaks the proof and doesn't change the rule too.
 pub spec fn is_in_order(ledger: Ledger, week: Int) -> Bool {
   (if ledger.waiting is some(request) {
     ledger.standing is none and week % 3 == 0 and request.due == week + 3
@@ -85,6 +86,8 @@ pub spec fn is_satisfied(market: Market, promise: Request) -> Bool {
 }
 
 // Settling leaves the market as it was, but for a baker who leaves because their promise is due.
+// `opaque` is only a hint. The week's proof takes this fact whole from `Ledger.settle`, and the
+// proof of `is_settled_fairly` needs a much longer search if the prover keeps looking inside it.
 pub spec fn is_left_as(before: Market, standing: Request?, week: Int, after: Market) -> Bool {
   opaque
   if standing is some(promise)
