@@ -62,6 +62,8 @@ fn Game.work_through(edit self, duties: [Duty]) {
 
     // The week goes as the plan foresaw, so each builder finds their part unfinished.
     invariant forecast.is_on_course(old @workshop, duties[..at], @workshop)
+
+    // Each duty so far has its entry in the diary.
     invariant follows_plan(duties[..at], old self, self)
 
     spec before = self
