@@ -24,11 +24,10 @@ pub fn all(market: Market, workshop: Workshop) -> List<Complaint> {
     complaint.is_unsolved() == is_unfixed(workshop.bugs, complaint.fault)
   }
 
-  reported = reported_faults(market)
   var inbox = List<Complaint>()
-  for fault in reported {
+  for at, fault in reported_faults(market) {
     inbox.push(Complaint {
-      number: number_among(reported, fault),
+      number: number_at(at),
       fault,
       letters: letters_about(market, fault),
       status: status(market, workshop, fault),
@@ -48,9 +47,10 @@ pub fn reported_faults(market: Market) -> List<Fault> {
 }
 
 // The player knows a complaint by its place among the reported faults, counting from 1.
+fn number_at(position: Int) -> Int { position + 1 }
+
 pub fn number_among(reported: [Fault], fault: Fault) -> Int {
-  at = reported.find(fault) else panic("a complaint is named only once it has a letter")
-  at + 1
+  number_at(reported.find(fault) else panic("a complaint is named only once it has a letter"))
 }
 
 pub fn number_of(market: Market, fault: Fault) -> Int {
